@@ -1,0 +1,58 @@
+// Writes shapes as SVG.
+import markup
+import ./paint { Inks }
+import ./shape { Shape, outline_width, picture_height, picture_width }
+
+// How the pictures are printed. `width` is one picture's, in millimeters.
+pub data Print { width: Millimeters, inks: Inks }
+
+pub type Millimeters = Int where it >= 1
+
+fn number(value: F64) -> Text { "{value.round_to(1) + 0.0}" }  // Adding 0 turns -0 into 0.
+
+fn element(shape: Shape, inks: Inks) -> Html {
+  points = shape.points.map(((x, y)) => "{number(x)},{number(y)}").join(" ")
+  match shape.style {
+    :outlined(paint) => "<polygon points='{points}' fill='{inks.printed(paint).hex()}'/>\n"
+    :flat(paint) => {
+      "<polygon points='{points}' fill='{inks.printed(paint).hex()}' stroke='none'/>\n"
+    }
+    :line(paint, width) => {
+      color = inks.printed(paint).hex()
+      "<polyline points='{points}' fill='none' stroke='{color}' stroke-width='{number(width)}'/>\n"
+    }
+  }
+}
+
+// A framed picture with its top left corner at (x, y). Whatever crosses the frame is cut off.
+pub fn picture(shapes: [Shape], inks: Inks, x: Int, y: Int) -> Html {
+  elements = shapes.map(shape => element(shape, inks))
+  """
+    <svg x="{x}" y="{y}" width="{picture_width}" height="{picture_height}">
+    <g stroke="{inks.printed(:ink).hex()}" stroke-width="{outline_width}" stroke-linejoin="round" stroke-linecap="round" fill-rule="evenodd">
+    {elements}<rect width="{picture_width}" height="{picture_height}" fill="none" stroke-width="{2.0 * outline_width}"/>
+    </g>
+    </svg>
+
+    """
+}
+
+// A whole file, whose size in picture units is `width` by `height`. It's scaled so that a picture
+// in it prints at the width that was asked for.
+pub fn document(title: Str, width: Int, height: Int, print: Print, body: Html) -> Text {
+  in_mm = F64(print.width) / F64(picture_width)
+  (paper_width, paper_height) =
+    ((F64(width) * in_mm).round_to(3), (F64(height) * in_mm).round_to(3))
+  file: Html = """
+    <svg xmlns="http://www.w3.org/2000/svg" width="{paper_width}mm" height="{paper_height}mm" viewBox="0 0 {width} {height}">
+    <title>{title}</title>
+    <rect width="{width}" height="{height}" fill="#ffffff"/>
+    {body}</svg>
+
+    """
+  file.xml()
+}
+
+pub fn picture_file(title: Str, shapes: [Shape], print: Print) -> Text {
+  document(title, picture_width, picture_height, print, picture(shapes, print.inks, 0, 0))
+}
