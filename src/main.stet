@@ -1,11 +1,13 @@
 import cli
 import io
+import random
 import ./paint { Inks }
-import ./shape { flat, outlined, rectangle }
+import ./street
 import ./svg { Millimeters, Print }
 
 // Draws a rainy street as SVG.
 data Options {
+  seed: Int = 0,             // each number gives another street
   width: Millimeters = 120,  // how wide each picture is printed, in millimeters
   black_and_white: Bool,     // draw in black ink only
 }
@@ -17,8 +19,9 @@ Options is cli.Cli {
 fn main() -> u8 {
   options = cli.read<Options>("umbrella") catch e { return cli.report(e) }
   inks: Inks = if options.black_and_white { :black_and_white } else { :color }
-  street = [flat(:sky, rectangle(0, 0, 1200, 500)), outlined(:road, rectangle(0, 500, 1200, 800))]
-  file = svg.picture_file("A rainy street", street, Print { width: options.width, inks })
+  var rng = random.new(options.seed)
+  shapes = street.assemble(edit rng).flat_map(piece => piece.shapes)
+  file = svg.picture_file("A rainy street", shapes, Print { width: options.width, inks })
   io.write_stdout(file) catch e { return io.report(3, "umbrella: {e}") }
   0
 }

@@ -1,0 +1,30 @@
+fn street(seed: Int) -> List<Part> {
+  var rng = random.new(seed)
+  assemble(edit rng)
+}
+
+test "a seed always gives the same street, and the next seed gives another" {
+  expect street(1) == street(1)
+  expect street(1) != street(2)
+}
+
+test "every street has five roofs and one cafe" {
+  parts = street(each(0..6))
+  expect parts.count(piece => piece.kind == "roof") == 5
+  expect parts.count(piece => piece.name == "The cafe's door") == 1
+}
+
+test "every change on offer alters its part, and is named without any color" {
+  for piece in street(each(0..6)) {
+    for change in piece.changes {
+      expect change.shapes != piece.shapes
+      words = "{piece.name} {change.says}".lower_ascii()
+      expect not words.words().any(word => colors.has(word))
+    }
+  }
+}
+
+const colors: List<Text> = [
+  "black", "white", "gray", "brown", "red", "orange", "yellow", "green", "teal", "blue", "purple",
+  "pink", "color", "dark", "darker", "light", "lighter",
+]
