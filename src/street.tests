@@ -14,6 +14,14 @@ test "every street has five roofs and one cafe" {
   expect parts.count(piece => piece.name == "The cafe's door") == 1
 }
 
+test "seven people each have an umbrella, which can be changed in all four ways" {
+  held = street(each(0..6)).filter(piece => piece.kind == "umbrella")
+  expect Set.of(held.map(piece => piece.name)).size == 7
+  expect held.all(
+    piece => part.Verb.all.all(verb => piece.changes.any(change => change.verb == verb))
+  )
+}
+
 test "every change on offer alters its part, and is named without any color" {
   for piece in street(each(0..6)) {
     for change in piece.changes {
