@@ -9,7 +9,6 @@ pub table Paint | rgb: Int | is_dark: Bool {
   brown         | 0x6f4632 | true
   rain          | 0x4f86b8 | true
   sky           | 0xb9d3e3 | false
-  haze          | 0xa2bfd4 | false
   cloud         | 0xeef3f7 | false
   pavement      | 0xddd8cf | false
   road          | 0xa9b1bd | false

@@ -8,10 +8,11 @@ test "a seed always gives the same street, and the next seed gives another" {
   expect street(1) != street(2)
 }
 
-test "every street has five roofs and one cafe" {
+test "every street has five roofs, one cafe and three puddles" {
   parts = street(each(0..6))
   expect parts.count(piece => piece.kind == "roof") == 5
   expect parts.count(piece => piece.name == "The cafe's door") == 1
+  expect parts.count(piece => piece.kind == "puddle") == 3
 }
 
 test "seven people each have an umbrella, which can be changed in all four ways" {
