@@ -7,6 +7,7 @@ import ./paint { Paint }
 pub const picture_width = 1200
 pub const picture_height = 800
 
+pub const frame_width = 3
 pub const outline_width = 3.0
 
 pub type Point = (F64, F64)

@@ -1,7 +1,7 @@
 // Writes shapes as SVG.
 import markup
 import ./paint { Inks }
-import ./shape { Shape, outline_width, picture_height, picture_width }
+import ./shape { Shape, frame_width, outline_width, picture_height, picture_width }
 
 // How the pictures are printed. `width` is one picture's, in millimeters.
 pub data Print { width: Millimeters, inks: Inks }
@@ -30,7 +30,7 @@ pub fn picture(shapes: [Shape], inks: Inks, x: Int, y: Int) -> Html {
   """
     <svg x="{x}" y="{y}" width="{picture_width}" height="{picture_height}">
     <g stroke="{inks.printed(:ink).hex()}" stroke-width="{outline_width}" stroke-linejoin="round" stroke-linecap="round" fill-rule="evenodd">
-    {elements}<rect width="{picture_width}" height="{picture_height}" fill="none" stroke-width="{2.0 * outline_width}"/>
+    {elements}<rect width="{picture_width}" height="{picture_height}" fill="none" stroke-width="{2 * frame_width}"/>
     </g>
     </svg>
 
