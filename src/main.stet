@@ -2,8 +2,9 @@ import cli
 import io
 import random
 import ./paint { Inks }
+import ./print { Millimeters, Print }
 import ./street
-import ./svg { Millimeters, Print }
+import ./svg
 
 // Draws a rainy street as SVG.
 data Options {

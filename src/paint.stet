@@ -38,6 +38,14 @@ pub const bright: List<Paint> = [:red, :orange, :yellow, :green, :teal, :blue, :
 
 pub fn Paint.hex(self) -> Text { "#{@rgb.hex(6)}" }
 
+// Whether two paints are too close to tell apart at a glance. The eye weighs green most.
+pub fn Paint.looks_like(self, other: Paint) -> Bool {
+  red = @rgb / 0x10000 - other.rgb / 0x10000
+  green = @rgb / 0x100 % 0x100 - other.rgb / 0x100 % 0x100
+  blue = @rgb % 0x100 - other.rgb % 0x100
+  2 * red * red + 4 * green * green + 3 * blue * blue < 110 * 110
+}
+
 pub type Inks = color | black_and_white
 
 // Returns the paint that ends up on the paper.
@@ -54,3 +62,4 @@ pub fn Inks.printed(self, paint: Paint) -> Paint {
 expect Paint.black.hex() == "#000000" and Paint.red.hex() == "#e5484d"
 expect Inks.black_and_white.printed(:ink) == :black
 expect Inks.black_and_white.printed(:red) == :white
+expect Paint.cream.looks_like(:glow) and not Paint.sky.looks_like(:ink)

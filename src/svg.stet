@@ -1,12 +1,8 @@
 // Writes shapes as SVG.
 import markup
 import ./paint { Inks }
+import ./print { Print }
 import ./shape { Shape, frame_width, outline_width, picture_height, picture_width }
-
-// How the pictures are printed. `width` is one picture's, in millimeters.
-pub data Print { width: Millimeters, inks: Inks }
-
-pub type Millimeters = Int where it >= 1
 
 fn number(value: F64) -> Text { "{value.round_to(1) + 0.0}" }  // Adding 0 turns -0 into 0.
 

@@ -1,0 +1,112 @@
+import ./shape { flat, line, rectangle }
+
+// At this width, a millimeter is ten units.
+const in_color = Print { width: 120, inks: :color }
+const in_black = Print { width: 120, inks: :black_and_white }
+
+fn block(paint: Paint, left: F64, right: F64, height: F64 = 50) -> List<Shape> {
+  [flat(paint, rectangle(left, 100, right, 100.0 + height))]
+}
+
+fn look(was: [Shape], now: [Shape], print: Print, in_front: [Shape] = []) -> Sighting? {
+  measure([part.fixed(was), part.fixed(in_front)], 0, now, print)
+}
+
+fn passes(was: [Shape], now: [Shape], print: Print, in_front: [Shape] = []) -> Bool {
+  look(was, now, print, in_front) is some(seen) and seen.is_plain(print)
+}
+
+test "all of a change shows when nothing is in front" {
+  expect look(block(:red, 100, 200), [], in_color) is some(seen)
+    and (seen.whole, seen.shown, seen.span, seen.places) == (5000, 5000, 100, 1)
+}
+
+test "what's in front is taken off, and the ring goes around what's left" {
+  expect look(block(:red, 100, 200), [], in_color, block(:blue, 170, 300)) is some(seen)
+    and (seen.whole, seen.shown, seen.span) == (5000, 3500, 70)
+    and seen.ring.center == Pixel { x: 134, y: 124 }
+}
+
+test "what's behind hides nothing" {
+  parts = [part.fixed(block(:blue, 0, 300)), part.fixed(block(:red, 100, 200))]
+  expect measure(parts, 1, [], in_color) is some(seen) and seen.shown == 5000
+}
+
+test "half of a change has to show" {
+  expect passes(block(:red, 100, 200), [], in_color, block(:blue, 150, 300))
+  expect not passes(block(:red, 100, 200), [], in_color, block(:blue, 149, 300))
+  expect look(block(:red, 100, 200), [], in_color, block(:blue, 90, 300)) is none
+}
+
+test "a change that shows on both sides of something is in two places" {
+  expect look(block(:red, 100, 300), [], in_color, block(:blue, 180, 220)) is some(seen)
+    and seen.places == 2
+    and not seen.is_plain(in_color)
+  expect passes(block(:red, 100, 300), [], in_color, block(:blue, 195, 205))
+}
+
+test "a change has to be long enough and large enough on paper" {
+  expect passes(block(:red, 100, 140, 15), [], in_color)
+  expect not passes(block(:red, 100, 139, 39), [], in_color)
+  expect not passes(block(:red, 100, 140, 14), [], in_color)
+  expect not passes(block(:red, 100, 140, 15), [], Print { width: 119, inks: :color })
+  expect passes(block(:ink, 100, 150, 6), [], in_black)
+  expect not passes(block(:ink, 100, 149, 6), [], in_black)
+}
+
+test "a poster doesn't get finer changes, and a speck gets none" {
+  expect not passes(block(:red, 100, 120, 20), [], Print { width: Int.max_value(), inks: :color })
+  expect not passes(block(:red, 100, 300), [], Print { width: 1, inks: :color })
+}
+
+test "a nudged line and a slight change of shade don't count" {
+  rule = [line([(100, 100), (400, 100)], 4)]
+  expect look(rule, [line([(100, 104), (400, 104)], 4)], in_color) is none
+  expect passes(rule, [line([(100, 110), (400, 110)], 4)], in_color)
+  expect look(block(:cream, 100, 200), block(:glow, 100, 200), in_color) is none
+}
+
+test "a change that depends on color doesn't count in black and white" {
+  expect passes(block(:red, 100, 200), block(:green, 100, 200), in_color)
+  expect look(block(:red, 100, 200), block(:green, 100, 200), in_black) is none
+  expect look(block(:yellow, 100, 200), [], in_black) is none
+}
+
+test "a change beyond the frame doesn't count" {
+  expect look(block(:red, -200, 3), [], in_color) is none
+}
+
+type Swatch = ink | navy | red | white
+type Patch = List<(Swatch, Small, Small)> where it.size <= 5
+type Small = Int where 0 <= it <= 8
+
+fn patchwork(patches: Patch) -> Canvas {
+  var canvas = Canvas(Area { left: 0, top: 0, right: 9, bottom: 7 }, :color)
+  for (swatch, x, y) in patches {
+    paint = Paint.from_name(swatch.name) else panic("each swatch is a paint")
+    canvas.draw([flat(paint, rectangle(F64(x), F64(y), F64(x + 3), F64(y + 2)))])
+  }
+
+  canvas
+}
+
+// The slow and obvious way to ask whether anything near a pixel looks like a paint.
+fn has_match(canvas: Canvas, index: Int, paint: Paint, reach: Int) -> Bool {
+  for other, there in canvas.pixels {
+    is_near = (other % 9 - index % 9).abs() <= reach and (other / 9 - index / 9).abs() <= reach
+    if is_near and there.looks_like(paint) { return true }
+  }
+
+  false
+}
+
+test "plain changes match a search of every pixel's neighbors" (was: Patch, now: Patch) {
+  reach = each(1, 2, 3)
+  before = patchwork(was)
+  after = patchwork(now)
+  for index, is_plain in plain_changes(before, after, reach) {
+    is_matched = has_match(after, index, before.pixels[index], reach)
+      and has_match(before, index, after.pixels[index], reach)
+    expect is_plain == not is_matched
+  }
+}
