@@ -1,0 +1,119 @@
+// Chooses the differences. Changes are tried one at a time, and one that's hidden, too small or in
+// another's way is replaced by the next.
+import random { Rng }
+import ./canvas { Canvas, inside_frame }
+import ./dice { shuffled }
+import ./part { Part, Verb }
+import ./print { Print }
+import ./ring { Ring }
+import ./shape { Shape, picture_height, picture_width }
+import ./sight { Sighting }
+
+// How far a ring may stick out of its picture, into the key's margins.
+pub const overhang = 44
+
+pub type Wanted = Int where it >= 1
+
+// `part` is a position in the street.
+pub data Difference { part: Int, verb: Verb, sentence: Text, seen: Sighting }
+
+// The differences are in order from left to right.
+pub type Puzzle {
+  pub readonly print: Print,
+  first: List<Part>,
+  second: List<Part>,
+  pub readonly differences: List<Difference> = [],
+}
+  claim every each in @differences { sight.is_fair(each.seen, @print) }
+  claim every i in 0..@differences.size {
+    every j in 0..@differences.size {
+      if i != j {
+        ring.never_meet(@differences[i].seen.ring, @differences[j].seen.ring)
+      }
+    }
+  }
+
+// Every change has been tried, and only this many could be kept.
+pub data NoRoom { found: Int }
+
+// Positions in the street, and in that part's changes.
+data Candidate { part: Int, change: Int }
+
+pub fn make(street: [Part], wanted: Wanted, print: Print, edit rng: Rng) -> Puzzle {
+  claim if succeeds { result.differences.size == wanted and result.print == print }
+
+  var puzzle = Puzzle { print, first: street, second: street }
+  var untried = shuffled(edit rng, candidates(street))
+  while puzzle.differences.size < wanted {
+    next = untried.find_min_by(each => puzzle.sameness(each))
+      else fail NoRoom { found: puzzle.differences.size }
+    puzzle.try_change(untried.remove(next))
+  }
+
+  if not puzzle.differs_only_as_keyed() { panic("the pictures don't match their key") }
+  puzzle
+}
+
+fn candidates(street: [Part]) -> List<Candidate> {
+  var all = List<Candidate>()
+  for at, piece in street {
+    for change in 0..piece.changes.size { all.push(Candidate { part: at, change }) }
+  }
+
+  all
+}
+
+// Lower is tried sooner: an umbrella first, and then whatever is least like the changes so far.
+fn Puzzle.sameness(self, candidate: Candidate) -> Int {
+  piece = @first[candidate.part]
+  if @differences.is_empty() {
+    return if piece.kind == "umbrella" { 0 } else { 1 }
+  }
+
+  verb = piece.changes[candidate.change].verb
+  same_kind = @differences.count(each => @first[each.part].kind == piece.kind)
+  2 * same_kind + @differences.count(each => each.verb == verb)
+}
+
+// Makes the change if it's a good one. It's measured against the second picture as that stands, so
+// it allows for whatever the earlier changes have covered or uncovered. It alters nothing outside
+// its own ring, so it can't spoil them.
+fn Puzzle.try_change(edit self, candidate: Candidate) {
+  claim @print == old @print
+  claim @differences.size <= (old @differences).size + 1
+
+  at = candidate.part
+  if @differences.any(each => each.part == at) { return }
+
+  change = @first[at].changes[candidate.change]
+  seen = sight.measure(@second, at, change.shapes, @print) else return
+  if not (seen.is_plain(@print) and fits_on_key(seen.ring)) { return }
+  if not @differences.all(each => seen.ring.is_clear_of(each.seen.ring)) { return }
+
+  @second[at].shapes = change.shapes
+  sentence = "{@first[at].name} {change.says}."
+  position = @differences.count(each => each.seen.ring.center.x <= seen.ring.center.x)
+  @differences.insert(position, Difference { part: at, verb: change.verb, sentence, seen })
+}
+
+fn fits_on_key(answer: Ring) -> Bool {
+  inset = answer.radius + ring.line_width - overhang
+  inset <= answer.center.x <= picture_width - inset
+    and inset <= answer.center.y <= picture_height - inset
+}
+
+// Paints both pictures whole, and checks that they differ in every ring and nowhere else.
+fn Puzzle.differs_only_as_keyed(self) -> Bool {
+  var first = Canvas(inside_frame, @print.inks), second = Canvas(inside_frame, @print.inks)
+  first.draw(@first_picture())
+  second.draw(@second_picture())
+  changed = sight.differing(first, second)
+  changed.all(pixel => @differences.any(each => each.seen.ring.holds(pixel)))
+    and @differences.all(each => {
+      changed.count(pixel => each.seen.ring.holds(pixel)) >= each.seen.shown
+    })
+}
+
+pub fn Puzzle.first_picture(self) -> List<Shape> { @first.flat_map(piece => piece.shapes) }
+
+pub fn Puzzle.second_picture(self) -> List<Shape> { @second.flat_map(piece => piece.shapes) }

@@ -1,0 +1,84 @@
+import ./paint { Inks, Paint }
+import ./shape { flat, rectangle }
+import ./street
+
+const in_color = Print { width: 120, inks: :color }
+
+fn block(name: Str, x: F64, size: F64 = 60, paint: Paint = :navy) -> Part {
+  Part(name, "The {name}", [flat(paint, rectangle(x, 300, x + size, 300.0 + size))]).removable()
+}
+
+fn puzzle_of(parts: [Part], wanted: Wanted, seed: Int = 0, print: Print = in_color) -> Puzzle {
+  var rng = random.new(seed)
+  make(parts, wanted, print, edit rng)
+}
+
+fn Puzzle.sentences(self) -> Text { @differences.map(each => each.sentence).join(" ") }
+
+test "a hidden change and a tiny one are replaced, whichever is tried first" {
+  wall = part.fixed(block("wall", 90, 100, :red).shapes)
+  parts = [
+    block("umbrella", 100),
+    wall,
+    block("crumb", 400, 20),
+    block("door", 900),
+    block("hat", 600),
+  ]
+  expect puzzle_of(parts, 2, each(0..3)).sentences() == "The hat is missing. The door is missing."
+  expect puzzle_of(parts, 3) fails NoRoom { found: 2 }
+}
+
+test "of two changes whose rings would overlap, only one is kept" {
+  expect puzzle_of([block("hat", 100), block("bag", 190)], 2) fails NoRoom { found: 1 }
+}
+
+test "a part is changed only once" {
+  shapes = block("hat", 100).shapes
+  two_ways = Part("hat", "The hat", [])
+    .offering(:reshape, "is here", shapes)
+    .offering(:reshape, "is there", block("hat", 700).shapes)
+  expect puzzle_of([two_ways], 2) fails NoRoom { found: 1 }
+}
+
+test "a ring that would run off the key isn't kept" {
+  expect puzzle_of([block("wall", 5, 300)], 1) fails NoRoom { found: 0 }
+}
+
+test "a street with nothing to change has no puzzle" {
+  expect puzzle_of([], 1) fails NoRoom { found: 0 }
+}
+
+test "in black and white, a change that only shows in color is replaced" {
+  parts = [block("umbrella", 100, 60, :red), block("hat", 600)]
+  expect puzzle_of(parts, 1).sentences() == "The umbrella is missing."
+  expect puzzle_of(parts, 1, 0, Print { width: 120, inks: :black_and_white }).sentences()
+    == "The hat is missing."
+}
+
+test "the last check refuses a difference with no ring, and a ring with no difference" {
+  puzzle = puzzle_of([block("umbrella", 100), block("hat", 600)], 1)
+  var extra = copy puzzle, undone = copy puzzle
+  extra.second[1].shapes = []
+  undone.second = puzzle.first
+  expect not extra.differs_only_as_keyed() and not undone.differs_only_as_keyed()
+}
+
+test "a real street gets a changed umbrella and all four kinds of change, as its key says" {
+  set_time_limit(120s)
+  var rng = random.new(each(1, 2))
+  parts = street.assemble(edit rng)
+  puzzle = make(parts, 7, Print { width: 120, inks: each(Inks.all) }, edit rng)
+  expect puzzle.sentences().contains("umbrella")
+  expect Verb.all.all(verb => puzzle.differences.any(each => each.verb == verb))
+  expect puzzle.differences.map(each => each.seen.ring.center.x).is_sorted()
+  for at, piece in parts {
+    now = puzzle.second[at].shapes
+    if puzzle.differences.first_where(each => each.part == at) is some(difference) {
+      expect piece.changes.any(change => {
+        change.shapes == now and difference.sentence == "{piece.name} {change.says}."
+      })
+    } else {
+      expect now == piece.shapes
+    }
+  }
+}
