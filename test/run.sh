@@ -2,5 +2,22 @@
 # Tries the built program, $PROGRAM, in an empty folder.
 set -eu
 
-"$PROGRAM" > street.svg
-grep -q '<svg' street.svg
+# Every month of a year gets a puzzle, for both kinds of page, and no street comes twice.
+for month in 01 02 03 04 05 06 07 08 09 10 11 12; do
+  "$PROGRAM" "color/$month" --month "2027-$month" > answers
+  [ "$(grep -c '% shows' answers)" = 7 ]
+  "$PROGRAM" "black/$month" --month "2027-$month" --black-and-white > answers
+  [ "$(grep -c '% shows' answers)" = 7 ]
+  grep -v '<title>' "color/$month/first.svg" | cksum >> streets
+done
+[ "$(sort -u streets | wc -l)" -eq 12 ]
+
+# The largest request tries every change, and says how many fit. Asking for that many works.
+most=9223372036854775807
+code=0
+"$PROGRAM" full --month 9999-12 --seed $most --width $most --differences $most 2> refusal || code=$?
+[ $code = 1 ]
+[ ! -e full ]
+room=$(sed 's/.*room for \([0-9]*\) .*/\1/' refusal)
+"$PROGRAM" full --month 9999-12 --seed $most --width $most --differences "$room" > answers
+[ "$(grep -c '% shows' answers)" = "$room" ]
