@@ -31,6 +31,42 @@ test "the same options give the same puzzle, and another month or seed a new str
   })
 }
 
+// What follows each `start` in the text, up to the next `end`.
+fn each_between(text: Str, start: Str, end: Str) -> List<Text> {
+  text.split_text(start).list()[1..].map(rest => "{rest.cut_text(end).0}")
+}
+
+fn drawings(path: Str) -> List<Text> { each_between(saved(path), "<g stroke=", "</svg>") }
+
+test "the page states the count, and the key rings and names each difference" with scenarios {
+  with_tool(() => {
+    run = run_command("menu -n 3")
+    both = drawings("menu/first.svg") + drawings("menu/second.svg")
+    expect both.size == 2 and drawings("menu/page.svg") == both and drawings("menu/key.svg") == both
+
+    page = saved("menu/page.svg")
+    expect page.contains("Can you find 3 differences?") and page.count("<path ") == 3
+    expect page.contains(`width="130mm"`) and page.contains(`viewBox="0 0 1300 `)
+    expect not page.contains("<circle")
+
+    key = saved("menu/key.svg").replace("&#39;", "'")
+    expect key.count(`class="answer"`) == 2 * 3
+    expect each_between(key, "font-size='34'>", "<")
+      == run.stdout.lines()[1..].map(answer => "{answer[3..].cut_text(" (").0}")
+  })
+}
+
+test "black-and-white files have no other color" with scenarios {
+  with_tool(() => {
+    expect run_command("menu --black-and-white").exit_code == 0
+    for name in ["first", "second", "page", "key"] {
+      file = saved("menu/{name}.svg").replace(`"`, "'")
+      paints = each_between(file, "fill='", "'") + each_between(file, "stroke='", "'")
+      expect Set.of(paints).keys().sorted().join(" ") == "#000000 #ffffff none"
+    }
+  })
+}
+
 test "a puzzle that can't be made fairly is refused, and the last one is kept" with scenarios {
   with_tool(() => {
     expect run_command("menu -n 1").exit_code == 0

@@ -8,6 +8,7 @@ pub table Paint | rgb: Int | is_dark: Bool {
   navy          | 0x34497c | true
   brown         | 0x6f4632 | true
   rain          | 0x4f86b8 | true
+  crimson       | 0xc8104b | true
   sky           | 0xb9d3e3 | false
   cloud         | 0xeef3f7 | false
   pavement      | 0xddd8cf | false

@@ -1,24 +1,91 @@
 // What's made from a puzzle: its files, and its answers as text.
+import markup
 import ./edition { Edition }
+import ./key
 import ./puzzle { Puzzle }
-import ./shape { picture_width }
+import ./shape { picture_height, picture_width }
 import ./svg
 
 pub data Sheet { file_name: Text, contents: Text }
 
+// The page and the key are laid out in picture units. A margin has room for a ring's overhang.
+const margin = 50
+const sheet_width = picture_width + 2 * margin
+const first_top = 190
+
 // The two pictures have one title, so that they differ in nothing but their shapes.
 pub fn all(puzzle: Puzzle, edition: Edition) -> List<Sheet> {
   title = "A rainy street, {edition.label()}"
+  first = svg.picture_file(title, puzzle.first_picture(), puzzle.print)
+  second = svg.picture_file(title, puzzle.second_picture(), puzzle.print)
   [
-    Sheet {
-      file_name: "first.svg",
-      contents: svg.picture_file(title, puzzle.first_picture(), puzzle.print),
-    },
-    Sheet {
-      file_name: "second.svg",
-      contents: svg.picture_file(title, puzzle.second_picture(), puzzle.print),
-    },
+    Sheet { file_name: "first.svg", contents: first },
+    Sheet { file_name: "second.svg", contents: second },
+    Sheet { file_name: "page.svg", contents: puzzle_page(puzzle, edition) },
+    Sheet { file_name: "key.svg", contents: key_page(puzzle, edition) },
   ]
+}
+
+// Both pictures, over a row of raindrops for the child to mark off.
+fn puzzle_page(puzzle: Puzzle, edition: Edition) -> Text {
+  second_top = first_top + picture_height + 40
+  count = puzzle.differences.size
+  drops_y = second_top + picture_height + 30
+  spacing = min(80, picture_width / count)
+  var body = pictures(puzzle, second_top)
+  for at in 0..count {
+    x = sheet_width / 2 + spacing * (2 * at + 1 - count) / 2
+    body.push(
+      "<path d='M{x},{drops_y} l-15,27 a17,17 0 1 0 30,0 z' fill='none' stroke='{puzzle.print.inks.printed(:rain).hex()}' stroke-width='4' stroke-linejoin='round'/>\n"
+    )
+  }
+
+  body.push(centered(edition.label(), drops_y + 100, 28))
+  question = "Can you find {count_of_differences(puzzle)}? Fill in a raindrop for each!"
+  sheet(puzzle, "Spot the Changed Umbrella", question, body, drops_y + 130)
+}
+
+// Both pictures with their rings, since a missing thing can only be seen in the first.
+fn key_page(puzzle: Puzzle, edition: Edition) -> Text {
+  second_top = first_top + picture_height + 2 * margin
+  marks = key.marks(puzzle.differences.map(each => each.seen.ring), puzzle.print.inks)
+  var body = pictures(puzzle, second_top)
+  for top in [first_top, second_top] {
+    body.push("<g transform='translate({margin} {top})'>\n{marks}</g>\n")
+  }
+
+  var y = second_top + picture_height + margin + 30
+  body.push(
+    "<text x='{margin}' y='{y}' font-size='34' font-weight='bold'>In the second picture:</text>\n"
+  )
+  for at, difference in puzzle.differences {
+    y += 52
+    body.push(key.badge(at + 1, (F64(margin + 22), F64(y - 11)), puzzle.print.inks))
+    body.push("<text x='{margin + 60}' y='{y}' font-size='34'>{difference.sentence}</text>\n")
+  }
+
+  sheet(puzzle, "Answers", "{edition.label()}: {count_of_differences(puzzle)}", body, y + margin)
+}
+
+fn pictures(puzzle: Puzzle, second_top: Int) -> List<Html> {
+  [
+    svg.picture(puzzle.first_picture(), puzzle.print.inks, margin, first_top),
+    svg.picture(puzzle.second_picture(), puzzle.print.inks, margin, second_top),
+  ]
+}
+
+fn centered(words: Str, y: Int, size: Int) -> Html {
+  "<text x='{sheet_width / 2}' y='{y}' font-size='{size}' text-anchor='middle'>{words}</text>\n"
+}
+
+fn sheet(puzzle: Puzzle, title: Str, subtitle: Str, body: [Html], height: Int) -> Text {
+  ink = puzzle.print.inks.printed(:ink).hex()
+  svg.document(title, sheet_width, height, puzzle.print, """
+    <g font-family="Trebuchet MS, Arial, sans-serif" fill="{ink}">
+    <g font-weight="bold">{centered(title, 84, 64)}</g>
+    {centered(subtitle, 140, 36)}{body}</g>
+
+    """)
 }
 
 fn count_of_differences(puzzle: Puzzle) -> Text {

@@ -1,0 +1,75 @@
+// Draws the key's numbered rings, in a picture's own units.
+import markup
+import math { tau }
+import ./paint { Inks }
+import ./puzzle { overhang }
+import ./ring { Ring, line_width }
+import ./shape { Point, picture_height, picture_width }
+
+const badge_radius = 22.0
+
+// The rings, with their numbers. Each is lined with white, so that it stands out from the street.
+pub fn marks(rings: [Ring], inks: Inks) -> Html {
+  color = accent(inks)
+  var drawn = List<Html>()
+  for each in rings {
+    (x, y) = (each.center.x, each.center.y)
+    middle = F64(each.radius) + F64(line_width) / 2.0
+    drawn.push("""
+      <circle cx="{x}" cy="{y}" r="{each.radius - 1}" fill="none" stroke="#ffffff" stroke-width="6"/>
+      <circle class="answer" cx="{x}" cy="{y}" r="{middle}" fill="none" stroke="{color}" stroke-width="{line_width}"/>
+
+      """)
+  }
+
+  for at, spot in badge_spots(rings) { drawn.push(badge(at + 1, spot, inks)) }
+  "{drawn}"
+}
+
+fn accent(inks: Inks) -> Text { inks.printed(:crimson).hex() }
+
+pub fn badge(number: Int, spot: Point, inks: Inks) -> Html {
+  (x, y) = spot
+  """
+    <circle cx="{x}" cy="{y}" r="{badge_radius}" fill="{accent(inks)}" stroke="#ffffff" stroke-width="3"/>
+    <text x="{x}" y="{y + 10.0}" font-size="28" font-weight="bold" text-anchor="middle" fill="#ffffff">{number}</text>
+
+    """
+}
+
+// Each number goes on the outside of its ring, wherever there's most room.
+fn badge_spots(rings: [Ring]) -> List<Point> {
+  var spots = List<Point>()
+  for own in rings {
+    others = rings.filter(each => each != own)
+    distance = F64(own.radius) + badge_radius
+    choices = List.filled_by(16, step => {
+      angle = tau * F64(step) / 16.0
+      x = F64(own.center.x) + distance * angle.cos()
+      y = F64(own.center.y) + distance * angle.sin()
+      (x.round(), y.round())
+    })
+
+    best = choices.max_by(spot => room_at(spot, others, spots)) else panic("there are 16 choices")
+    spots.push(best)
+  }
+
+  spots
+}
+
+// The distance from a spot to the nearest other ring, badge or edge of the picture.
+fn room_at(spot: Point, rings: [Ring], badges: [Point]) -> F64 {
+  (x, y) = spot
+  to_edge = min(min(x, F64(picture_width) - x), min(y, F64(picture_height) - y))
+  var room = to_edge + F64(overhang)
+  for each in rings {
+    to_center = (x - F64(each.center.x)).hypot(y - F64(each.center.y))
+    room = min(room, to_center - F64(each.radius + line_width))
+  }
+
+  for (other_x, other_y) in badges {
+    room = min(room, (x - other_x).hypot(y - other_y) - badge_radius)
+  }
+
+  room
+}
