@@ -3,6 +3,10 @@
 import ./paint { Inks, Paint }
 import ./shape { Point, Shape, frame_width, outline_width, picture_height, picture_width }
 
+// A pixel's center is nudged, so that a line whose edges both run through centers gets one of
+// those rows and not both. Otherwise an outline would measure a third wider than it prints.
+const center = 0.5001
+
 // The pixels from `left` and `top`, up to but not including `right` and `bottom`.
 pub data Area { left: Int, top: Int, right: Int, bottom: Int } where left <= right, top <= bottom
 
@@ -81,13 +85,13 @@ fn Canvas.row_start(self, y: Int) -> Int { (y - @area.top) * @area.width() - @ar
 fn Canvas.fill(edit self, polygon: [Point], touched: Area, paint: Paint) {
   var crossings = List<Int>()
   for y in touched.top..touched.bottom {
-    level = F64(y) + 0.5
+    level = F64(y) + center
     crossings.clear()
     var previous = polygon[polygon.size - 1]
     for next in polygon {
       if (previous.1 <= level) != (next.1 <= level) {
         x = previous.0 + (next.0 - previous.0) * (level - previous.1) / (next.1 - previous.1)
-        crossings.push((x - 0.5).ceil().to_int_clamped(touched.left, touched.right))
+        crossings.push((x - center).ceil().to_int_clamped(touched.left, touched.right))
       }
 
       previous = next
@@ -112,7 +116,7 @@ fn Canvas.stroke(edit self, points: [Point], width: F64, paint: Paint) {
     for y in touched.top..touched.bottom {
       start = @row_start(y)
       for x in touched.left..touched.right {
-        (px, py) = (F64(x) + 0.5 - from_x, F64(y) + 0.5 - from_y)
+        (px, py) = (F64(x) + center - from_x, F64(y) + center - from_y)
         along = if length_squared == 0.0 {
           0.0
         } else {

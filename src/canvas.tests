@@ -27,6 +27,13 @@ test "an outline is centered on the edge, and black and white drops a light fill
   expect letters(drawn(box, strip, :black_and_white)) == "wbbbwwbbbw"
 }
 
+test "a line three units wide covers three pixels, wherever it falls" {
+  at = 4.0 + F64(each(0..10)) / 10.0
+  for points in [[(at, -9.0), (at, 19.0)], [(-9.0, at), (19.0, at)]] {
+    expect drawn([line(points, 3)], square(10)).pixels.count(paint => paint == :ink) == 30
+  }
+}
+
 test "a disc and a slanted line cover the areas that geometry says" {
   disc = drawn([flat(:red, circle((50, 50), 40))], square(100))
   expect F64(disc.pixels.count(paint => paint == :red)).is_near(pi * 1600.0, 40)

@@ -54,9 +54,9 @@ pub fn duck() -> Part {
 
 pub fn boat(sail: Paint) -> Part {
   shapes: List<Shape> = [
-    outlined(sail, [(-8, -64), (32, -22), (-8, -22)]),
+    outlined(sail, [(-8, -64), (32, -26), (-8, -24)]),
     line([(-8, -66), (-8, -14)], 4),
-    outlined(:white, [(-36, -15), (36, -15), (23, 3), (-23, 3)]),
+    outlined(:white, [(-30, -13), (44, -19), (23, 3), (-25, 3)]),
   ]
   Part("boat", "The toy boat", shapes)
     .removable()

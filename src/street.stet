@@ -56,10 +56,10 @@ fn rain(edit rng: Rng) -> Part {
 
 fn sidewalk(edit rng: Rng) -> List<Part> {
   is_cat_on_left = rng.chance(0.5)
-  (lamp_x, cat_x) = if is_cat_on_left { (1130.0, 70.0) } else { (70.0, 1130.0) }
+  (lamp_x, cat_x) = if is_cat_on_left { (1130.0, 46.0) } else { (70.0, 1154.0) }
   cat = props.cat(pick(edit rng, [Paint.orange, :white, :slate]))
   props.street_lamp(edit rng).map(piece => piece.at((lamp_x, 596)))
-    + [facing_either_way(edit rng, cat, (cat_x, 584))]
+    + [facing_either_way(edit rng, cat, (cat_x, 548))]
 }
 
 // The three gaps between the people in front hold two puddles and the dog.

@@ -64,7 +64,10 @@ fn Umbrella.shapes(self) -> List<Shape> {
   ribs = [-1.0, -0.6, -0.2, 0.2, 0.6, 1.0]
   tip = @point(0, 0).1 - 10.0
   var shapes: List<Shape> = [
-    line([(0.0, tip)] + arc((7, 14), 7, 8, 0.5, 0), 4.5),
+    // The shaft is in two pieces. As one, it would tilt a little, all the way down to the hand,
+    // whenever a change moved the tip and the SVG rounded it.
+    line([(0.0, -@shaft)] + arc((7, 14), 7, 8, 0.5, 0), 4.5),
+    line([(0, tip), (0, -@shaft)], 4.5),
     outlined(@cloth, @panel(ribs)),
   ]
   match @pattern {
