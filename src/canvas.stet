@@ -63,7 +63,8 @@ pub fn Canvas.new(area: Area, inks: Inks) -> Canvas {
   Canvas { area, inks, pixels: List.filled(area.width() * area.height(), Paint.white) }
 }
 
-pub fn Canvas.draw(edit self, shapes: [Shape]) {
+// `thinning` is taken off the width of every line and outline.
+pub fn Canvas.draw(edit self, shapes: [Shape], thinning: F64 = 0) {
   for each in shapes {
     touched = @area.near(each.points, stroke_width(each) / 2.0)
     if touched.width() == 0 or touched.height() == 0 { continue }
@@ -71,10 +72,10 @@ pub fn Canvas.draw(edit self, shapes: [Shape]) {
     match each.style {
       :outlined(paint) => {
         @fill(each.points, touched, @inks.printed(paint))
-        @stroke(each.points + each.points[..1], outline_width, @inks.printed(:ink))
+        @stroke(each.points + each.points[..1], outline_width - thinning, @inks.printed(:ink))
       }
       :flat(paint) => @fill(each.points, touched, @inks.printed(paint))
-      :line(paint, width) => @stroke(each.points, width, @inks.printed(paint))
+      :line(paint, width) => @stroke(each.points, width - thinning, @inks.printed(paint))
     }
   }
 }
@@ -107,6 +108,8 @@ fn Canvas.fill(edit self, polygon: [Point], touched: Area, paint: Paint) {
 
 // With round ends and corners, a line is just the points that are within half its width of it.
 fn Canvas.stroke(edit self, points: [Point], width: F64, paint: Paint) {
+  if width <= 0.0 { return }
+
   radius = width / 2.0
   for at in 1..points.size {
     (from_x, from_y) = points[at - 1]

@@ -14,6 +14,9 @@ const slack_mm = 0.4
 // Changed pixels are in one place if squares of this many units link them up.
 const place_cell = 12
 
+// Drawing the lines of what's in front this much thinner opens any gap by more than a pixel.
+const hairline = 2.8
+
 // A picture that's wider than this is seen from further away, so its changes mustn't be finer.
 const widest_judged_mm = 150
 
@@ -73,24 +76,38 @@ pub fn measure(parts: [Part], at: Int, replacement: [Shape], print: Print) -> Si
   after.draw(replacement)
   uncovered = plain_changes(before, after, reach)
 
-  for in_front in parts[at + 1..] {
-    before.draw(in_front.shapes)
-    after.draw(in_front.shapes)
-  }
-
-  covered = plain_changes(before, after, reach)
+  in_front = parts[at + 1..]
+  seen_before = overlaid(before, in_front, 0)
+  seen_after = overlaid(after, in_front, 0)
+  covered = plain_changes(seen_before, seen_after, reach)
   shown = pixels_where(before.area, index => uncovered[index] and covered[index])
   if shown.is_empty() { return none }
 
   (low, high) = ring.corners(shown)
-  changed = differing(before, after)
+  changed = differing(seen_before, seen_after)
+  altered = both.filter(each => not (parts[at].shapes.has(each) and replacement.has(each)))
+  glimpsed = changed + glimpses(altered, in_front, before.area)
   Sighting {
     whole: uncovered.count(is_plain => is_plain),
     shown: shown.size,
     span: max(high.x - low.x, high.y - low.y) + 1,
-    places: count_places(changed),
-    ring: ring.around(changed),
+    places: max(count_places(changed), count_places(glimpsed)),
+    ring: ring.around(glimpsed),
   }
+}
+
+// Where anything of these shapes may show. A sliver of a change could slip between two pixels'
+// centers and still print, so the ring goes around all of this, and not just the changed pixels.
+fn glimpses(shapes: [Shape], in_front: [Part], area: Area) -> List<Pixel> {
+  blank = Canvas(area, :color)
+  var drawn = copy blank
+  drawn.draw(shapes)
+  differing(overlaid(blank, in_front, hairline), overlaid(drawn, in_front, hairline))
+}
+
+fn overlaid(take canvas: Canvas, parts: [Part], thinning: F64) -> Canvas {
+  for piece in parts { canvas.draw(piece.shapes, thinning) }
+  canvas
 }
 
 // Every pixel in which two canvases of one area differ at all.

@@ -45,6 +45,21 @@ test "a change that shows on both sides of something is in two places" {
   expect passes(block(:red, 100, 300), [], in_color, block(:blue, 195, 205))
 }
 
+test "a sliver that's thinner than a pixel counts as a place, and is inside the ring" {
+  post = [line([(279.8, 0), (279.8, 400)], 40)]
+  expect look(block(:red, 100, 300), [], in_color, post) is some(seen)
+    and seen.places == 2
+    and seen.ring.holds(Pixel { x: 299, y: 149 })
+}
+
+test "the ring takes in a shape that moves by less than a pixel, but not one that stays" {
+  stays = block(:blue, 400, 500)
+  was = block(:red, 100, 200) + block(:green, 200, 300) + stays
+  expect look(was, block(:green, 200, 300.2) + stays, in_color) is some(seen)
+    and seen.ring.holds(Pixel { x: 300, y: 149 })
+    and not seen.ring.holds(Pixel { x: 400, y: 125 })
+}
+
 test "a change has to be long enough and large enough on paper" {
   expect passes(block(:red, 100, 140, 15), [], in_color)
   expect not passes(block(:red, 100, 139, 39), [], in_color)
