@@ -16,3 +16,18 @@
 4. On a black-and-white page, no difference depends on color, and nor does its name.
 5. The key says truly what changed, and belongs to the pictures that are saved beside it.
 6. The same options always make the same puzzle, and each month gets a fresh one.
+
+## Other rules
+- Umbrellas are tried first, so one changes unless none can be seen at that size. After that, the
+  next change is the least like those already made. No part changes twice.
+- An edge that moves by 0.4 mm or less, or a slight change of shade, doesn't count toward what shows.
+- A change that something cuts into separate patches is replaced, since it could be counted twice.
+  A gap of about a hundredth of the picture's width, such as a lamppost's, doesn't cut it.
+- What lies beyond the frame isn't part of a change, so it doesn't count as hidden.
+- A picture wider than 150 mm is judged as if it were 150 mm, since it's seen from further away.
+- The street depends only on the month and the seed. The differences also depend on the width and
+  the inks, so a color page and a black-and-white one each need their own key.
+- Differences are numbered from left to right, and their names describe the second picture.
+- "This month" is by UTC.
+- A run replaces the four files in its folder without asking, and touches no others. One that's cut
+  short may leave some of the four missing.

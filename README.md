@@ -1,3 +1,51 @@
 # Spot the Changed Umbrella
 
-Makes spot-the-difference puzzles of a rainy street, as SVG.
+Makes a spot-the-difference puzzle for a children's menu. It builds a rainy street from a month and
+a seed, and then flips, resizes, removes or reshapes some parts in a second copy. Each change is
+measured as it will print, behind whatever stands in front of it, and one that's hidden or too
+small is replaced.
+
+## Running it
+
+    stet build -o tmp/umbrella
+
+    tmp/umbrella tmp/menu
+    tmp/umbrella tmp/may --month 2027-05 --differences 10
+    tmp/umbrella tmp/small --black-and-white --width 90 --seed 2
+
+| Option | What it sets | Default |
+|-|-|-|
+| `-m`, `--month YYYY-MM` | The month. Each has its own street | this month |
+| `-s`, `--seed N` | Another street for the same month | 0 |
+| `-n`, `--differences N` | How many differences there are | 7 |
+| `-w`, `--width MM` | How wide each picture prints, in millimeters | 120 |
+| `-b`, `--black-and-white` | Black ink only, which also makes a coloring page | color |
+
+It prints the answers, with how much of each change shows, and saves four files in the folder:
+
+- `first.svg` and `second.svg` are the two pictures, to place in a menu of your own.
+- `page.svg` has both under a title, and fits on A5 at the default width.
+- `key.svg` rings, numbers and names the differences.
+
+Print them at 100% or larger, since the changes were judged at that size. There's room for about 20
+differences at 120 mm, 12 at 90 mm and 7 at 80 mm. If yours don't fit, it says how many do, saves
+nothing and exits with 1. A wrong option exits with 2, and a failure to save or print with 3.
+
+## What's proved, and what's tested
+
+**Proved,** of every puzzle that's made:
+- It lists exactly as many differences as were asked for.
+- No two of its rings share a point, even counting the width of their lines.
+- Each difference was measured as one place, with at least half of it showing, and with what shows
+  at least 4 mm across and 6 mm² in area (3 mm² in black and white). The measuring is only tested.
+
+It's also proved that a black-and-white page turns every paint into pure black or pure white. That
+the measuring and the SVG files both use those paints is only tested.
+
+**Checked on every run,** before anything is saved: both pictures are painted whole, and have to
+differ inside every ring and nowhere else.
+
+**Only tested:** that a puzzle is found when there's room; that the key's words and rings are
+written truly; that a month repeats and the next one differs; and that a crash, a failing disk or a
+second run never leaves one puzzle's key beside another's pictures. `test/browser.py` has Chromium
+draw the saved files, and checks the count, the rings, the sizes and the inks from its pixels.
