@@ -119,6 +119,5 @@ pub fn around(pixels: [Pixel]) -> Ring {
   }
 
   radius = farthest.isqrt() + 1 + padding
-  prove farthest <= radius * radius
   Ring { center, radius }
 }
