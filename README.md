@@ -33,7 +33,7 @@ nothing and exits with 1. A wrong option exits with 2, and a failure to save or 
 
 ## What's proved, and what's tested
 
-**Proved,** of every puzzle that's made:
+**Proved,** of every puzzle that's made, because each change is checked before it's kept:
 - It lists exactly as many differences as were asked for.
 - No two of its rings share a point, even counting the width of their lines.
 - Each difference was measured as one place, with at least half of it showing, and with what shows
