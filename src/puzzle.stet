@@ -14,8 +14,8 @@ pub const overhang = 44
 
 pub type Wanted = Int where it >= 1
 
-// `part` is a position in the street.
-pub data Difference { part: Int, verb: Verb, sentence: Text, seen: Sighting }
+// `part` is a position in the street, and `change` in that part's changes.
+pub data Difference { part: Int, change: Int, verb: Verb, sentence: Text, seen: Sighting }
 
 // The differences are in order from left to right.
 pub type Puzzle {
@@ -32,6 +32,25 @@ pub type Puzzle {
       }
     }
   }
+  // Exactly the listed parts differ, each once, and each by the change that its sentence names.
+  claim @second.size == @first.size
+  claim every each in @differences { is_true_of(each, @first, @second) }
+  claim every at in 0..@first.size {
+    @differences.any(each => each.part == at) or identical(@second[at], @first[at])
+  }
+  claim every i in 0..@differences.size {
+    every j in 0..i { @differences[i].part != @differences[j].part }
+  }
+
+spec fn is_true_of(difference: Difference, first: [Part], second: [Part]) -> Bool {
+  was = first.get(difference.part) else return false
+  now = second.get(difference.part) else return false
+  change = was.changes.get(difference.change) else return false
+  now.shapes != was.shapes
+    and identical(now.shapes, change.shapes)
+    and difference.verb == change.verb
+    and difference.sentence == "{was.name} {change.says}."
+}
 
 // Every change has been tried, and only this many could be kept.
 pub data NoRoom { found: Int }
@@ -41,6 +60,10 @@ data Candidate { part: Int, change: Int }
 
 pub fn make(street: [Part], wanted: Wanted, print: Print, edit rng: Rng) -> Puzzle {
   claim if succeeds { result.differences.size == wanted and result.print == print }
+  claim if succeeds { identical(result.first, street) }
+  claim if succeeds {
+    identical(result.first_picture(), street.flat_map(piece => piece.shapes))
+  }
 
   var puzzle = Puzzle { print, first: street, second: street }
   var untried = shuffled(edit rng, candidates(street))
@@ -79,13 +102,15 @@ fn Puzzle.sameness(self, candidate: Candidate) -> Int {
 // it allows for whatever the earlier changes have covered or uncovered. It alters nothing outside
 // its own ring, so it can't spoil them.
 fn Puzzle.try_change(edit self, candidate: Candidate) {
-  claim @print == old @print
+  claim @print == old @print and identical(@first, old @first)
   claim @differences.size <= (old @differences).size + 1
 
   at = candidate.part
   if @differences.any(each => each.part == at) { return }
 
   change = @first[at].changes[candidate.change]
+  if change.shapes == @first[at].shapes { return }
+
   seen = sight.measure(@second, at, change.shapes, @print) else return
   if not (seen.is_plain(@print) and fits_on_key(seen.ring)) { return }
   if not @differences.all(each => seen.ring.is_clear_of(each.seen.ring)) { return }
@@ -93,7 +118,13 @@ fn Puzzle.try_change(edit self, candidate: Candidate) {
   @second[at].shapes = change.shapes
   sentence = "{@first[at].name} {change.says}."
   position = @differences.count(each => each.seen.ring.center.x <= seen.ring.center.x)
-  @differences.insert(position, Difference { part: at, verb: change.verb, sentence, seen })
+  @differences.insert(position, Difference {
+    part: at,
+    change: candidate.change,
+    verb: change.verb,
+    sentence,
+    seen,
+  })
 }
 
 fn fits_on_key(answer: Ring) -> Bool {
@@ -116,4 +147,19 @@ fn Puzzle.differs_only_as_keyed(self) -> Bool {
 
 pub fn Puzzle.first_picture(self) -> List<Shape> { @first.flat_map(piece => piece.shapes) }
 
-pub fn Puzzle.second_picture(self) -> List<Shape> { @second.flat_map(piece => piece.shapes) }
+// What a reader of the key expects to find of a part in the second picture.
+spec fn as_keyed(street: [Part], differences: [Difference], at: Int) -> [Shape] {
+  piece = street.get(at) else return []
+  listed = differences.first_where(each => each.part == at) else return piece.shapes
+  change = piece.changes.get(listed.change) else return []
+  change.shapes
+}
+
+pub fn Puzzle.second_picture(self) -> List<Shape> {
+  claim identical(
+    result,
+    range_list(0, @first.size).flat_map(at => as_keyed(@first, @differences, at)),
+  )
+
+  @second.flat_map(piece => piece.shapes)
+}

@@ -40,6 +40,21 @@ test "a part is changed only once" {
   expect puzzle_of([two_ways], 2) fails NoRoom { found: 1 }
 }
 
+test "a change that leaves its part as it was isn't a difference" {
+  hat = block("hat", 100).shapes
+  expect puzzle_of(
+    [Part("hat", "The hat", hat).offering(:flip, "is flipped", hat)],
+    1,
+  ) fails NoRoom { found: 0 }
+}
+
+test "the first picture is the street, and the second has the change" {
+  (hat, wall) = (block("hat", 100), part.fixed(block("wall", 600).shapes))
+  puzzle = puzzle_of([hat, wall], 1)
+  expect puzzle.first_picture() == hat.shapes + wall.shapes
+  expect puzzle.second_picture() == wall.shapes
+}
+
 test "a ring that would run off the key isn't kept" {
   expect puzzle_of([block("wall", 5, 300)], 1) fails NoRoom { found: 0 }
 }
