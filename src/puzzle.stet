@@ -32,6 +32,12 @@ pub type Puzzle {
       }
     }
   }
+  claim every each in @differences { stays_near_picture(each.seen.ring) }
+  claim every i in 0..@differences.size {
+    every j in 0..i {
+      @differences[j].seen.ring.center.x <= @differences[i].seen.ring.center.x
+    }
+  }
   // Exactly the listed parts differ, each once, and each by the change that its sentence names.
   claim @second.size == @first.size
   claim every each in @differences { is_true_of(each, @first, @second) }
@@ -41,6 +47,17 @@ pub type Puzzle {
   claim every i in 0..@differences.size {
     every j in 0..i { @differences[i].part != @differences[j].part }
   }
+
+// No part of the ring's line is further outside the picture than the overhang.
+pub spec fn stays_near_picture(answer: Ring) -> Bool {
+  every x: Int {
+    every y: Int {
+      if ring.covers(answer, x, y) {
+        -overhang <= x <= picture_width + overhang and -overhang <= y <= picture_height + overhang
+      }
+    }
+  }
+}
 
 spec fn is_true_of(difference: Difference, first: [Part], second: [Part]) -> Bool {
   was = first.get(difference.part) else return false
@@ -60,6 +77,7 @@ data Candidate { part: Int, change: Int }
 
 pub fn make(street: [Part], wanted: Wanted, print: Print, edit rng: Rng) -> Puzzle {
   claim if succeeds { result.differences.size == wanted and result.print == print }
+  claim if succeeds { result.differs_only_as_keyed() }
   claim if succeeds { identical(result.first, street) }
   claim if succeeds {
     identical(result.first_picture(), street.flat_map(piece => piece.shapes))
@@ -117,7 +135,8 @@ fn Puzzle.try_change(edit self, candidate: Candidate) {
 
   @second[at].shapes = change.shapes
   sentence = "{@first[at].name} {change.says}."
-  position = @differences.count(each => each.seen.ring.center.x <= seen.ring.center.x)
+  position = @differences.find_where(each => each.seen.ring.center.x > seen.ring.center.x)
+    else @differences.size
   @differences.insert(position, Difference {
     part: at,
     change: candidate.change,
@@ -128,6 +147,8 @@ fn Puzzle.try_change(edit self, candidate: Candidate) {
 }
 
 fn fits_on_key(answer: Ring) -> Bool {
+  claim if result { stays_near_picture(answer) }
+
   inset = answer.radius + ring.line_width - overhang
   inset <= answer.center.x <= picture_width - inset
     and inset <= answer.center.y <= picture_height - inset

@@ -3,6 +3,7 @@ import markup
 import ./edition { Edition }
 import ./key
 import ./puzzle { Puzzle }
+import ./ring { Ring }
 import ./shape { picture_height, picture_width }
 import ./svg
 
@@ -12,6 +13,7 @@ pub data Sheet { file_name: Text, contents: Text }
 const margin = 50
 const sheet_width = picture_width + 2 * margin
 const first_top = 190
+const key_second_top = first_top + picture_height + 2 * margin
 
 // The two pictures have one title, so that they differ in nothing but their shapes.
 pub fn all(puzzle: Puzzle, edition: Edition) -> List<Sheet> {
@@ -47,14 +49,13 @@ fn puzzle_page(puzzle: Puzzle, edition: Edition) -> Text {
 
 // Both pictures with their rings, since a missing thing can only be seen in the first.
 fn key_page(puzzle: Puzzle, edition: Edition) -> Text {
-  second_top = first_top + picture_height + 2 * margin
   marks = key.marks(puzzle.differences.map(each => each.seen.ring), puzzle.print.inks)
-  var body = pictures(puzzle, second_top)
-  for top in [first_top, second_top] {
+  var body = pictures(puzzle, key_second_top)
+  for top in [first_top, key_second_top] {
     body.push("<g transform='translate({margin} {top})'>\n{marks}</g>\n")
   }
 
-  var y = second_top + picture_height + margin + 30
+  var y = key_second_top + picture_height + margin + 30
   body.push(
     "<text x='{margin}' y='{y}' font-size='34' font-weight='bold'>In the second picture:</text>\n"
   )
@@ -65,6 +66,21 @@ fn key_page(puzzle: Puzzle, edition: Edition) -> Text {
   }
 
   sheet(puzzle, "Answers", "{edition.label()}: {count_of_differences(puzzle)}", body, y + margin)
+}
+
+// The key has each ring twice. One that sticks out of the first picture mustn't meet one that
+// sticks out of the second, or run off the side of the sheet.
+pub proof fn rings_keep_to_their_pictures(upper: Ring, lower: Ring, x: Int, y: Int) {
+  require puzzle.stays_near_picture(upper), puzzle.stays_near_picture(lower)
+
+  spec is_on_upper = ring.covers(upper, x - margin, y - first_top)
+  spec is_on_lower = ring.covers(lower, x - margin, y - key_second_top)
+  claim not (is_on_upper and is_on_lower)
+  claim if is_on_upper or is_on_lower { 0 <= x <= sheet_width }
+
+  // The line that's midway between the pictures parts their rings.
+  prove if is_on_upper { y < key_second_top - margin }
+  prove if is_on_lower { y > key_second_top - margin }
 }
 
 fn pictures(puzzle: Puzzle, second_top: Int) -> List<Html> {

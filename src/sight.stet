@@ -45,6 +45,9 @@ pub spec fn is_fair(seen: Sighting, print: Print) -> Bool {
 pub fn Sighting.is_plain(self, print: Print) -> Bool {
   claim if result { is_fair(self, print) }
   claim if print.width <= 150 { result == is_fair(self, print) }
+  claim if print.width > 150 {
+    result == is_fair(self, Print { width: 150, inks: print.inks })
+  }
 
   width = judged_width(print)
   least_area_mm = match print.inks {
