@@ -28,10 +28,12 @@ test "every change on offer alters its part, and is named without any color" {
     for change in piece.changes {
       expect change.shapes != piece.shapes
       words = "{piece.name} {change.says}".lower_ascii()
-      expect not words.words().any(word => colors.has(word))
+      expect not words.split_in(between_words).any(word => colors.has(word))
     }
   }
 }
+
+const between_words = ascii_set(" ,-'")
 
 const colors: List<Text> = [
   "black", "white", "gray", "brown", "red", "orange", "yellow", "green", "teal", "blue", "purple",

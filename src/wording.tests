@@ -4,6 +4,8 @@ import random
 import ./outlines { area, body, bounds, fullness, has_paint, is_arch, is_diamond, is_level }
 import ./outlines { is_mirror_image, is_round, is_square, is_upright, pieces, sides }
 import ./part { Change, Part }
+import ./people
+import ./props
 import ./shape { Shape }
 import ./street
 
@@ -136,4 +138,58 @@ test "in a few streets, every phrase is used, and none is true of another change
   }
 
   expect used.size == 30  // The phrases name 20 forms, 6 flips, 2 sizes and 2 removals.
+}
+
+fn named(parts: [Part], name: Str) -> Part {
+  parts.first_where(piece => piece.name == name) else panic("nothing is called {name}")
+}
+
+test "what's named for a house is on that house, counting from the left" (seed: Int) {
+  parts = street_of(seed)
+  roofs = parts.filter(piece => piece.kind == "roof").sorted_by(roof => bounds(roof.shapes).left)
+  cup = bounds(named(parts, "The cup in the cafe's window").shapes).middle().0
+  var checked = 0
+  for at, ordinal in ["first", "second", "third", "fourth", "fifth"] {
+    roof = bounds(roofs[at].shapes)
+    house = if roof.left < cup < roof.right { "cafe" } else { "{ordinal} house" }
+    for piece in parts.filter(each => each.name.contains(house)) {
+      expect roof.left < bounds(piece.shapes).middle().0 < roof.right
+      checked += 1
+    }
+  }
+
+  of_houses = ["roof", "chimney", "window", "flowers", "door", "cup"]
+  expect checked == parts.count(piece => of_houses.has(piece.kind))
+}
+
+test "what's named for a person is nearer to that person than to any other" (seed: Int) {
+  parts = street_of(seed)
+  scarves = parts.filter(piece => piece.kind == "scarf")
+  for piece in parts.filter(each => ["umbrella", "hat", "bag"].has(each.kind)) {
+    // An umbrella may be over someone further back, but its handle is in its owner's hand.
+    box = bounds(piece.shapes)
+    spot = (box.middle().0, if piece.kind == "bag" { box.top } else { box.bottom })
+    nearest = scarves.min_by(scarf => outlines.distance(bounds(scarf.shapes).middle(), spot))
+    expect nearest is some(scarf) and piece.name == scarf.name.replace("scarf", piece.kind)
+  }
+}
+
+test "only children are short, and only grandparents have white hair" {
+  var rng = random.new(each(0..3))
+  for person in people.Person.all {
+    parts = person.parts(edit rng, :red)
+    neck = bounds(named(parts, "The {person.name}'s scarf").shapes).middle().1
+    drawn = parts.flat_map(piece => piece.shapes)
+    expect (-neck < 95.0) == (person is :girl | :boy | :toddler)
+    expect has_paint(drawn, :cloud) == (person is :grandma | :grandpa)
+  }
+}
+
+test "the small things are called what they look like" {
+  expect props.duck().name == "The duck" and has_paint([body(props.duck().shapes)], :yellow)
+  expect props.frog().name == "The frog" and has_paint([body(props.frog().shapes)], :green)
+  expect props.puddle().name == "A puddle" and has_paint(props.puddle().shapes, :water)
+  for piece in street_of(each(0..4)).filter(piece => not piece.changes.is_empty()) {
+    expect piece.name.contains(if piece.kind == "flowers" { "flower box" } else { piece.kind })
+  }
 }
