@@ -1,0 +1,125 @@
+// These tests use a street of three blocks, so that every number can be worked out by hand.
+import random
+import time { YearMonth }
+import ./paint { Paint }
+import ./part { Part }
+import ./print { Millimeters, Print }
+import ./shape { Shape, flat, rectangle }
+
+const may = Edition { month: YearMonth { year: 2027, month: 5 }, seed: 0 }
+
+fn block(paint: Paint, left: F64, top: F64, right: F64, bottom: F64) -> List<Shape> {
+  [flat(paint, rectangle(left, top, right, bottom))]
+}
+
+// From left to right: a hat that's 100 wide with 30 behind a wall, an umbrella that grows by a
+// strip that's 200 tall, and a bag that's 80 wide. They're listed in another order.
+fn three_changes(width: Millimeters = 120) -> Puzzle {
+  street: List<Part> = [
+    Part("bag", "The bag", block(:green, 1000, 600, 1080, 660)).removable(),
+    Part("hat", "The hat", block(:red, 100, 100, 200, 160)).removable(),
+    part.fixed(block(:navy, 170, 50, 300, 250)),
+    Part("umbrella", "The umbrella", block(:blue, 500, 300, 600, 500))
+      .offering(:resize, "is bigger", block(:blue, 500, 300, 700, 500)),
+  ]
+  var rng = random.new(0)
+  puzzle.make(street, 3, Print { width, inks: :color }, edit rng)
+}
+
+// With one kind of quotation mark.
+fn file(name: Str, width: Millimeters = 120) -> Text {
+  found = all(three_changes(width), may).first_where(each => each.file_name == name)
+    else panic("there is no {name}")
+  found.contents.replace(`"`, "'")
+}
+
+// What follows each `start` in the text, up to the next `end`.
+fn each_between(text: Str, start: Str, end: Str) -> List<Text> {
+  text.split_text(start).list()[1..].map(rest => "{rest.cut_text(end).0}")
+}
+
+fn polygons(drawing: Str) -> Text { each_between(drawing, "<polygon points='", "'").join("; ") }
+
+const before = "1000,600 1080,600 1080,660 1000,660; 100,100 200,100 200,160 100,160; 170,50 300,50 300,250 170,250; 500,300 600,300 600,500 500,500"
+const after = "170,50 300,50 300,250 170,250; 500,300 700,300 700,500 500,500"
+
+// Each picture's place and size, and what's in it.
+fn framed(name: Str) -> List<(Text, Text)> {
+  each_between(file(name), "<svg x=", "</svg>").map(each => ("x={each.cut('>').0}", polygons(each)))
+}
+
+fn placed_at(x: Int, y: Int) -> Text { "x='{x}' y='{y}' width='1200' height='800'" }
+
+test "what's missing is in the first picture, and what's bigger is in the second, below it" {
+  expect framed("first.svg") == [(placed_at(0, 0), before)]
+  expect framed("second.svg") == [(placed_at(0, 0), after)]
+  expect framed("page.svg") == [(placed_at(50, 190), before), (placed_at(50, 1030), after)]
+  expect framed("key.svg") == [(placed_at(50, 190), before), (placed_at(50, 1090), after)]
+}
+
+data Label { x: F64, y: F64, words: Text }
+
+fn attribute(element: Str, name: Str) -> F64 {
+  each_between(" {element}", " {name}='", "'")[0].to_float() else panic("{name} is a number")
+}
+
+fn labels(drawing: Str) -> List<Label> {
+  each_between(drawing, "<text ", "</text>").map(each => Label {
+    x: attribute(each, "x"),
+    y: attribute(each, "y"),
+    words: each.cut('>').1 else panic("the tag ends"),
+  })
+}
+
+test "the key lays the same numbered rings over each picture, around the changes" {
+  layers = each_between(file("key.svg"), "<g transform='", "</g>")
+  expect layers.map(layer => "{layer.cut('\'').0}") == ["translate(50 190)", "translate(50 1090)"]
+  for layer in layers {
+    rings = each_between(layer, "<circle class='answer'", "/>")
+      .map(each => (attribute(each, "cx"), attribute(each, "cy"), attribute(each, "r")))
+    expect rings == [(134.0, 129.0, 58.5), (599.0, 399.0, 153.5), (1039.0, 629.0, 62.5)]
+    expect labels(layer).map(label => label.words) == ["1", "2", "3"]
+    for at, label in labels(layer) {
+      (x, y, radius) = rings[at]
+      expect (label.x - x).hypot(label.y - y) < radius + 30.0
+    }
+  }
+}
+
+test "each sentence on the key has its ring's number beside it, under the pictures" {
+  key_file = file("key.svg")
+  below = labels(key_file.cut_text("In the second picture:").1 else panic("it has a heading"))
+  rows = below.chunks(2)
+  expect rows.map(row => "{row[0].words} {row[1].words}")
+    == ["1 The hat is missing.", "2 The umbrella is bigger.", "3 The bag is missing."]
+  expect rows.all(row => row[0].x < row[1].x and (row[0].y - row[1].y).abs() < 5.0)
+  expect rows.map(row => row[1].y) == [2022.0, 2074.0, 2126.0]
+  expect key_file.contains("viewBox='0 0 1300 2176'")
+}
+
+test "the answers say how much shows, and its size at the width that's printed" {
+  expect answers(three_changes(120), may) == """
+    May 2027: 3 differences in the second picture
+    1. The hat is missing. (70% shows, 7 mm across)
+    2. The umbrella is bigger. (100% shows, 20 mm across)
+    3. The bag is missing. (100% shows, 8 mm across)
+
+    """
+  expect each_between(answers(three_changes(600), may), "shows, ", " mm") == ["35", "100", "40"]
+}
+
+test "the page fits on A5, and it and the key print their pictures at the width that was judged" {
+  expect file("page.svg").contains("width='130mm' height='199mm' viewBox='0 0 1300 1990'")
+  expect file("page.svg", 240).contains("width='260mm' height='398mm' viewBox='0 0 1300 1990'")
+  expect file("key.svg", 240).contains("width='260mm' height='435.2mm' viewBox='0 0 1300 2176'")
+}
+
+test "the page and the key both say which puzzle they are, and how many differences it has" {
+  expect labels(file("page.svg")).map(label => label.words) == [
+    "Spot the Changed Umbrella",
+    "Can you find 3 differences? Fill in a raindrop for each!",
+    "May 2027",
+  ]
+  expect labels(file("key.svg"))[1].words == "May 2027: 3 differences"
+  expect each_between(file("page.svg"), "<path d='M", " ") == ["570,1860", "650,1860", "730,1860"]
+}
