@@ -38,6 +38,45 @@ fn each_between(text: Str, start: Str, end: Str) -> List<Text> {
 
 fn drawings(path: Str) -> List<Text> { each_between(saved(path), "<g stroke=", "</svg>") }
 
+test "the first picture is the same street, whatever the count, the width and the inks"
+    with scenarios {
+  with_tool(() => {
+    expect run_command("a -n 1").exit_code == 0
+    street_points = each_between(saved("a/first.svg"), "points='", "'")
+    for options in ["-n 3", "-n 2 -w 70", "-n 2 -b"] {
+      expect run_command("b {options}").exit_code == 0
+      expect each_between(saved("b/first.svg"), "points='", "'") == street_points
+    }
+  })
+}
+
+// Change these only on purpose. If the same options start to give another puzzle, a cafe can't make
+// the key again for menus that it has already printed.
+test "January 2027 keeps its answers" with scenarios {
+  with_tool(() => {
+    expect run_command("menu --month 2027-01").stdout == """
+      January 2027: 7 differences in the second picture
+      1. A window of the first house is a diamond. (100% shows, 6 mm across)
+      2. The first house's chimney blows its smoke the other way. (100% shows, 12 mm across)
+      3. A puddle is bigger. (97% shows, 15 mm across)
+      4. The grandpa's bag is smaller. (89% shows, 4 mm across)
+      5. The cafe's roof is pointed. (99% shows, 23 mm across)
+      6. The man's hat is missing. (100% shows, 5 mm across)
+      7. The boy's umbrella leans the other way. (94% shows, 20 mm across)
+
+      """
+  })
+}
+
+test "this month ends at midnight UTC" with scenarios {
+  with_tool(() => {
+    scenarios.move_clock(24h * 30 + 14h + 55m)  // It was 09:00 on the first of March.
+    expect run_command("menu -n 1").stdout.starts_with("March 2027: 1 difference in")
+    scenarios.move_clock(10m)
+    expect run_command("menu -n 1").stdout.starts_with("April 2027: 1 difference in")
+  })
+}
+
 test "the page states the count, and the key rings and names each difference" with scenarios {
   with_tool(() => {
     run = run_command("menu -n 3")
