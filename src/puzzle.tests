@@ -32,6 +32,18 @@ test "of two changes whose rings would overlap, only one is kept" {
   expect puzzle_of([block("hat", 100), block("bag", 190)], 2) fails NoRoom { found: 1 }
 }
 
+test "a change is judged with what an earlier one has uncovered" {
+  // With the umbrella gone, both boots would be seen to vanish, and one inside the umbrella's ring.
+  boots =
+    Part("boots", "The boots", block("left", 110, 40, :red).shapes + block("right", 600).shapes)
+  expect puzzle_of([boots.removable(), block("umbrella", 100)], 2) fails NoRoom { found: 1 }
+}
+
+test "an umbrella is tried first" {
+  parts = [block("hat", 100), block("bag", 400), block("umbrella", 700), block("door", 1000)]
+  expect puzzle_of(parts, 1, each(0..6)).sentences() == "The umbrella is missing."
+}
+
 test "a part is changed only once" {
   shapes = block("hat", 100).shapes
   two_ways = Part("hat", "The hat", [])
@@ -76,6 +88,12 @@ test "the last check refuses a difference with no ring, and a ring with no diffe
   extra.second[1].shapes = []
   undone.second = puzzle.first
   expect not extra.differs_only_as_keyed() and not undone.differs_only_as_keyed()
+}
+
+test "the last check refuses a difference that shows less than was measured" {
+  var puzzle = puzzle_of([block("hat", 600)], 1)
+  puzzle.second[0].shapes = block("hat", 600, 10).shapes
+  expect not puzzle.differs_only_as_keyed()
 }
 
 test "a real street gets a changed umbrella and all four kinds of change, as its key says" {

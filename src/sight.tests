@@ -45,6 +45,17 @@ test "a change that shows on both sides of something is in two places" {
   expect passes(block(:red, 100, 300), [], in_color, block(:blue, 195, 205))
 }
 
+test "wherever it stands, a thing 11 wide doesn't cut a change in two, and one 24 wide does" {
+  left = F64(each(180..192))
+  expect passes(block(:red, 100, 300), [], in_color, block(:blue, left, left + 11.0))
+  expect not passes(block(:red, 100, 300), [], in_color, block(:blue, left, left + 24.0))
+}
+
+test "one shape that changes only at its two ends is in two places" {
+  expect look(block(:red, 150, 250), block(:red, 100, 300), in_color) is some(seen)
+    and seen.places == 2
+}
+
 test "a sliver that's thinner than a pixel counts as a place, and is inside the ring" {
   post = [line([(279.8, 0), (279.8, 400)], 40)]
   expect look(block(:red, 100, 300), [], in_color, post) is some(seen)
@@ -79,6 +90,20 @@ test "a nudged line and a slight change of shade don't count" {
   expect look(rule, [line([(100, 104), (400, 104)], 4)], in_color) is none
   expect passes(rule, [line([(100, 110), (400, 110)], 4)], in_color)
   expect look(block(:cream, 100, 200), block(:glow, 100, 200), in_color) is none
+}
+
+test "an edge counts once it moves by more than 0.4 mm on paper" {
+  (width, slack) = each((120, 4.0), (60, 8.0), (30, 16.0))
+  print = Print { width, inks: :color }
+  expect look(block(:red, 100, 200), block(:red, 100, 200.0 + slack), print) is none
+  expect look(block(:red, 100, 200), block(:red, 100, 201.0 + slack), print) is not none
+}
+
+test "a nudged edge doesn't count just because it peeps out from behind something" {
+  in_front = block(:blue, 190, 200)
+  was = block(:red, 100, 200) + block(:red, 400, 450)
+  expect look(was, block(:red, 100, 203), in_color, in_front) is some(seen)
+    and (seen.whole, seen.shown) == (2500, 2500)
 }
 
 test "a change that depends on color doesn't count in black and white" {

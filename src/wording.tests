@@ -154,6 +154,10 @@ test "what's named for a house is on that house, counting from the left" (seed: 
     house = if roof.left < cup < roof.right { "cafe" } else { "{ordinal} house" }
     for piece in parts.filter(each => each.name.contains(house)) {
       expect roof.left < bounds(piece.shapes).middle().0 < roof.right
+      if piece.kind == "window" {
+        expect piece.name.contains("attic") == roof.holds(bounds(piece.shapes).middle())
+      }
+
       checked += 1
     }
   }
