@@ -33,19 +33,37 @@ nothing and exits with 1. A wrong option exits with 2, and a failure to save or 
 
 ## What's proved, and what's tested
 
-**Proved,** of every puzzle that's made, because each change is checked before it's kept:
-- It lists exactly as many differences as were asked for.
-- No two of its rings share a point, even counting the width of their lines.
+**Proved,** of every puzzle that's made:
+- It lists exactly as many differences as were asked for, from left to right by their rings' centers.
+- The first picture is the street. The second is that street with the listed changes and no others.
+  Each listed part really has other shapes, and none is listed twice.
+- Each sentence is its part's name, and then the words that come with the change that was made.
+  That those names and words are true of the drawing is only tested.
+
+**Proved too,** because each change is checked before it's kept:
+- No two rings share a point, even counting the width of their lines.
+- The key's margins have room for the rings, so one on the first picture can't meet one on the
+  second, or run off the side of the sheet.
 - Each difference was measured as one place, with at least half of it showing, and with what shows
   at least 4 mm across and 6 mm² in area (3 mm² in black and white). The measuring is only tested.
 
 It's also proved that a black-and-white page turns every paint into pure black or pure white. That
 the measuring and the SVG files both use those paints is only tested.
 
-**Checked on every run,** before anything is saved: both pictures are painted whole, and have to
-differ inside every ring and nowhere else.
+The proofs stop at the puzzle's shapes, rings and sentences. They don't cover writing those as SVG
+or as printed answers, and they don't say that a puzzle will be found.
 
-**Only tested:** that a puzzle is found when there's room; that the key's words and rings are
-written truly; that a month repeats and the next one differs; and that a crash, a failing disk or a
-second run never leaves one puzzle's key beside another's pictures. `test/browser.py` has Chromium
-draw the saved files, and checks the count, the rings, the sizes and the inks from its pixels.
+**Checked on every run,** before anything is saved: both pictures are painted whole, and have to
+differ inside every ring and nowhere else. It's proved that no puzzle skips this check.
+
+**Only tested:**
+- A puzzle is found when there's room.
+- Every phrase that the key can use is true of the drawing, and names the right house or person.
+  `src/wording.tests` says what each phrase means, so a new one has to be added there.
+- The files have the two pictures in the right order. The key's rings lie over the changes in both,
+  with the same numbers as their sentences, and the printed percentages and sizes are right.
+- A month repeats and the next one differs.
+- A crash, a failing disk or a second run never leaves one puzzle's key beside another's pictures.
+
+`test/browser.py` has Chromium draw the two pictures and the key, and checks the count, the rings,
+the sizes and the inks against its pixels. It's skipped where there's no Chromium.
