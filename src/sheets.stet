@@ -78,9 +78,15 @@ pub proof fn rings_keep_to_their_pictures(upper: Ring, lower: Ring, x: Int, y: I
   claim not (is_on_upper and is_on_lower)
   claim if is_on_upper or is_on_lower { 0 <= x <= sheet_width }
 
-  // The line that's midway between the pictures parts their rings.
-  prove if is_on_upper { y < key_second_top - margin }
-  prove if is_on_lower { y > key_second_top - margin }
+  within_margin(upper, x - margin, y - first_top)
+  within_margin(lower, x - margin, y - key_second_top)
+}
+
+proof fn within_margin(answer: Ring, x: Int, y: Int) {
+  require puzzle.stays_near_picture(answer)
+  claim if ring.covers(answer, x, y) {
+    -margin < x < picture_width + margin and -margin < y < picture_height + margin
+  }
 }
 
 fn pictures(puzzle: Puzzle, second_top: Int) -> List<Html> {
