@@ -78,6 +78,7 @@ pub proof fn rings_keep_to_their_pictures(upper: Ring, lower: Ring, x: Int, y: I
   claim not (is_on_upper and is_on_lower)
   claim if is_on_upper or is_on_lower { 0 <= x <= sheet_width }
 
+  // Each ring stays within a margin of its own picture, and two margins lie between the pictures.
   within_margin(upper, x - margin, y - first_top)
   within_margin(lower, x - margin, y - key_second_top)
 }
