@@ -5,6 +5,11 @@
   haven't been tried on children.
 - **Is a black-and-white page gray, or only black and white?** It's taken to be black ink on white
   paper, so that any printer or copier keeps every change.
+- **Should the page and the key state their width?** Both give only the month, the seed and the
+  count, so keys for two widths can have one heading and different answers.
+- **May black-and-white puzzles change, to keep rule 4?** Orange hair prints white, so only a little
+  height tells an orange-haired man from the grandpa. Printing it black would mend that, but the
+  key to a page that's already printed might not be made again.
 
 ## Rules that must always hold
 1. If the page says seven differences, there are seven: each is in one place, inside its own ring,

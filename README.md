@@ -28,8 +28,9 @@ It prints the answers, with how much of each change shows, and saves four files 
 - `key.svg` rings, numbers and names the differences.
 
 Print them at 100% or larger, since the changes were judged at that size. There's room for about 20
-differences at 120 mm, 12 at 90 mm and 7 at 80 mm. If yours don't fit, it says how many do, saves
-nothing and exits with 1. A wrong option exits with 2, and a failure to save or print with 3.
+differences at 120 mm, 12 at 90 mm and 7 at 80 mm. If yours don't fit, it says how many it found room
+for, which may not be the most that could fit, saves nothing and exits with 1. A wrong option exits
+with 2, and a failure to save or print with 3.
 
 ## What's proved, and what's tested
 
@@ -57,7 +58,7 @@ or as printed answers, and they don't say that a puzzle will be found.
 differ inside every ring and nowhere else. It's proved that no puzzle skips this check.
 
 **Only tested:**
-- A puzzle is found when there's room.
+- A puzzle is found at the usual sizes. The search never undoes a choice, so it can miss a tight fit.
 - Every phrase that the key can use is true of the drawing, and names the right house or person.
   `src/wording.tests` says what each phrase means, so a new one has to be added there.
 - The files have the two pictures in the right order. The key's rings lie over the changes in both,
