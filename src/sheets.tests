@@ -123,3 +123,27 @@ test "the page and the key both say which puzzle they are, and how many differen
   expect labels(file("key.svg"))[1].words == "May 2027: 3 differences"
   expect each_between(file("page.svg"), "<path d='M", " ") == ["570,1860", "650,1860", "730,1860"]
 }
+
+// The least room between two raindrops' lines, on a page with this many differences.
+fn gap_between_raindrops(count: Int) -> F64 {
+  street = List.filled_by(count, at => {
+    (x, y) = (F64(30 + 115 * (at % 10)), F64(30 + 115 * (at / 10)))
+    Part("hat", "A hat", block(:red, x, y, x + 40.0, y + 20.0)).removable()
+  })
+
+  var rng = random.new(0)
+  made = puzzle.make(street, count, Print { width: 120, inks: :color }, edit rng)
+  drops = each_between(puzzle_page(made, may), "<path ", "/>")
+  var gap = F64.infinity(), edge = 0.0
+  for at in 0..count {
+    x = each_between(drops[at], "d='M", ",")[0].to_float() else panic("it starts at its tip")
+    radius = each_between(drops[at], " a", ",")[0].to_float() else panic("it has an arc")
+    reach = radius + attribute(drops[at], "stroke-width") / 2.0
+    gap = min(gap, x - reach - edge)
+    edge = x + reach
+  }
+
+  gap
+}
+
+test "32 raindrops don't run together" { expect gap_between_raindrops(32) > 0.0 }
