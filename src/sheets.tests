@@ -147,3 +147,10 @@ fn gap_between_raindrops(count: Int) -> F64 {
 }
 
 test "32 raindrops don't run together" { expect gap_between_raindrops(32) > 0.0 }
+
+type Drops = Int where 1 <= it <= 60  // That many blocks fit in the test's street.
+
+test "raindrops stand apart, however many there are" (count: Drops) {
+  set_time_limit(120s)
+  expect gap_between_raindrops(count) > 0.0
+}
