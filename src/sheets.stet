@@ -34,11 +34,12 @@ fn puzzle_page(puzzle: Puzzle, edition: Edition) -> Text {
   count = puzzle.differences.size
   drops_y = second_top + picture_height + 30
   spacing = min(80, picture_width / count)
+  radius = min(17, (spacing - 6) / 2)  // In a crowded row, the drops are narrower.
   var body = pictures(puzzle, second_top)
   for at in 0..count {
     x = sheet_width / 2 + spacing * (2 * at + 1 - count) / 2
     body.push(
-      "<path d='M{x},{drops_y} l-15,27 a17,17 0 1 0 30,0 z' fill='none' stroke='{puzzle.print.inks.printed(:rain).hex()}' stroke-width='4' stroke-linejoin='round'/>\n"
+      "<path d='M{x},{drops_y} l{2 - radius},27 a{radius},{radius} 0 1 0 {2 * (radius - 2)},0 z' fill='none' stroke='{puzzle.print.inks.printed(:rain).hex()}' stroke-width='4' stroke-linejoin='round'/>\n"
     )
   }
 
