@@ -1,8 +1,11 @@
 // Checks the key's words against the drawings. What each phrase means is written here, apart from
 // the code that draws it, and a phrase that isn't here fails.
 import random
+import time { YearMonth }
+import ./edition { Edition }
 import ./outlines { area, body, bounds, fullness, has_paint, is_arch, is_diamond, is_level }
 import ./outlines { is_mirror_image, is_round, is_square, is_upright, pieces, sides }
+import ./paint { Inks, Paint }
 import ./part { Change, Part }
 import ./people
 import ./props
@@ -187,6 +190,24 @@ test "only children are short, and only grandparents have white hair" {
     expect (-neck < 95.0) == (person is :girl | :boy | :toddler)
     expect has_paint(drawn, :cloud) == (person is :grandma | :grandpa)
   }
+}
+
+// A head is drawn straight after its scarf, and its last outlined shape is the hair on top.
+fn printed_hair(parts: [Part], person: people.Person, inks: Inks) -> Paint {
+  scarf = parts.find_where(piece => piece.name == "The {person.name}'s scarf")
+    else panic("everyone has a scarf")
+  paints = parts[scarf + 1].shapes.filter_map(each => {
+    if each.style is :outlined(fill) { some(fill) } else { none }
+  })
+
+  inks.printed(paints[paints.size - 1])
+}
+
+test "in black and white, March 2027's man doesn't have the grandpa's white hair" {
+  var rng = Edition { month: YearMonth { year: 2027, month: 3 }, seed: 0 }.generator()
+  parts = street.assemble(edit rng)
+  expect printed_hair(parts, :grandpa, :black_and_white) == :white
+  expect printed_hair(parts, :man, :black_and_white) == :black
 }
 
 test "the small things are called what they look like" {
