@@ -210,6 +210,15 @@ test "in black and white, March 2027's man doesn't have the grandpa's white hair
   expect printed_hair(parts, :man, :black_and_white) == :black
 }
 
+test "on either kind of page, hair tells the grandparents from everyone else" (seed: Int) {
+  parts = street_of(seed)
+  for inks in Inks.all {
+    white_haired =
+      people.Person.all.filter(person => printed_hair(parts, person, inks).looks_like(:white))
+    expect white_haired == [:grandma, :grandpa]
+  }
+}
+
 test "the small things are called what they look like" {
   expect props.duck().name == "The duck" and has_paint([body(props.duck().shapes)], :yellow)
   expect props.frog().name == "The frog" and has_paint([body(props.frog().shapes)], :green)
