@@ -7,9 +7,6 @@
   paper, so that any printer or copier keeps every change.
 - **Should the page and the key state their width?** Both give only the month, the seed and the
   count, so keys for two widths can have one heading and different answers.
-- **May black-and-white puzzles change, to keep rule 4?** Orange hair prints white, so only a little
-  height tells an orange-haired man from the grandpa. Printing it black would mend that, but the
-  key to a page that's already printed might not be made again.
 
 ## Rules that must always hold
 1. If the page says seven differences, there are seven: each is in one place, inside its own ring,
@@ -32,6 +29,7 @@
 - A picture wider than 150 mm is judged as if it were 150 mm, since it's seen from further away.
 - The street depends only on the month and the seed. The differences also depend on the width and
   the inks, so a color page and a black-and-white one each need their own key.
+- Only the grandma and the grandpa have white hair. Ginger hair prints black in black and white.
 - Differences are numbered from left to right, and their names describe the second picture.
 - "This month" is by UTC.
 - A run replaces the four files in its folder without asking, and touches no others. One that's cut

@@ -7,6 +7,7 @@ pub table Paint | rgb: Int | is_dark: Bool {
   ink           | 0x2b2d42 | true
   navy          | 0x34497c | true
   brown         | 0x6f4632 | true
+  ginger        | 0xf6902f | true
   rain          | 0x4f86b8 | true
   crimson       | 0xc8104b | true
   sky           | 0xb9d3e3 | false

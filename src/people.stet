@@ -23,7 +23,9 @@ pub fn Person.parts(self, edit rng: Rng, umbrella_cloth: Paint) -> List<Part> {
   paints = shuffled(edit rng, paint.bright.filter(each => each != umbrella_cloth))
   (coat, trim, boots) = (paints[0], paints[1], paints[2])
   skin = pick(edit rng, [Paint.fair_skin, :tan_skin, :deep_skin])
-  hair = if @is_old { Paint.cloud } else { pick(edit rng, [Paint.ink, :brown, :brown, :orange]) }
+
+  // White hair tells the grandpa from the man, so all other hair has to print black.
+  hair = if @is_old { Paint.cloud } else { pick(edit rng, [Paint.ink, :brown, :brown, :ginger]) }
   neck = -@legs - @coat
   front_hand = (44.0, neck + 20.0)
   back_hand = (-37.0, neck + @coat * 0.66)

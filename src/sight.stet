@@ -113,9 +113,9 @@ fn overlaid(take canvas: Canvas, parts: [Part], thinning: F64) -> Canvas {
   canvas
 }
 
-// Every pixel in which two canvases of one area differ at all.
+// Every pixel in which two canvases of one area differ at all. Two paints can share a color.
 pub fn differing(first: Canvas, second: Canvas) -> List<Pixel> {
-  pixels_where(first.area, index => first.pixels[index] != second.pixels[index])
+  pixels_where(first.area, index => first.pixels[index].rgb != second.pixels[index].rgb)
 }
 
 fn pixels_where(area: Area, is_wanted: fn(Int) -> Bool) -> List<Pixel> {

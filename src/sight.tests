@@ -112,6 +112,13 @@ test "a change that depends on color doesn't count in black and white" {
   expect look(block(:yellow, 100, 200), [], in_black) is none
 }
 
+test "two paints of one color don't differ" {
+  var orange = Canvas(inside_frame, :color), ginger = Canvas(inside_frame, :color)
+  orange.draw(block(:orange, 100, 200))
+  ginger.draw(block(:ginger, 100, 200))
+  expect differing(orange, ginger).is_empty()
+}
+
 test "a change beyond the frame doesn't count" {
   expect look(block(:red, -200, 3), [], in_color) is none
 }
