@@ -123,6 +123,10 @@ test "a change beyond the frame doesn't count" {
   expect look(block(:red, -200, 3), [], in_color) is none
 }
 
+test "a change that's wholly left of the frame doesn't count" {
+  expect look(block(:red, -200, -100), [], in_color) is none
+}
+
 type Swatch = ink | navy | red | white
 type Patch = List<(Swatch, Small, Small)> where it.size <= 5
 type Small = Int where 0 <= it <= 8
