@@ -127,6 +127,19 @@ test "a change that's wholly left of the frame doesn't count" {
   expect look(block(:red, -200, -100), [], in_color) is none
 }
 
+test "wherever a change is, just what's inside the frame counts" {
+  left = each(-500, -104, -101, -97, -96, -50, 500, 1150, 1196, 1197, 1201, 1700)
+  top = each(-500, -54, -47, -46, 400, 796, 797, 801, 1300)
+  was = [flat(:red, rectangle(F64(left), F64(top), F64(left + 100), F64(top + 50)))]
+  (width, height) = (min(left + 100, 1197) - max(left, 3), min(top + 50, 797) - max(top, 3))
+  seen = look(was, [], in_color)
+  if width <= 0 or height <= 0 or max(width, height) < 10 {  // Under a millimeter isn't measured.
+    expect seen is none
+  } else {
+    expect seen?.whole == width * height and seen?.shown == width * height
+  }
+}
+
 type Swatch = ink | navy | red | white
 type Patch = List<(Swatch, Small, Small)> where it.size <= 5
 type Small = Int where 0 <= it <= 8
