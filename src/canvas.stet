@@ -22,6 +22,8 @@ pub fn Area.width(self) -> Int { @right - @left }
 
 pub fn Area.height(self) -> Int { @bottom - @top }
 
+pub fn Area.is_empty(self) -> Bool { @width() == 0 or @height() == 0 }
+
 // The part of this area that's within `margin` of the box around these points.
 fn Area.near(self, points: [Point], margin: F64) -> Area {
   var left = F64.infinity(), top = F64.infinity(), right = -F64.infinity(), bottom = -F64.infinity()
@@ -67,7 +69,7 @@ pub fn Canvas.new(area: Area, inks: Inks) -> Canvas {
 pub fn Canvas.draw(edit self, shapes: [Shape], thinning: F64 = 0) {
   for each in shapes {
     touched = @area.near(each.points, stroke_width(each) / 2.0)
-    if touched.width() == 0 or touched.height() == 0 { continue }
+    if touched.is_empty() { continue }
 
     match each.style {
       :outlined(paint) => {

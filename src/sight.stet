@@ -66,6 +66,7 @@ pub fn Sighting.is_plain(self, print: Print) -> Bool {
 pub fn measure(parts: [Part], at: Int, replacement: [Shape], print: Print) -> Sighting? {
   both = parts[at].shapes + replacement
   own = inside_frame.around(both, 0)
+  if own.is_empty() { return none }
 
   // This saves painting a part that's too small anyway, where the slack would be huge.
   if max(own.width(), own.height()) * judged_width(print) < picture_width { return none }
