@@ -13,3 +13,32 @@ test "a number keeps away from the next ring, and from the corner" {
     == [(438.0, 400.0), (662.0, 400.0)]
   expect badge_spots([ring_at(10, 10, 40)]) == [(54.0, 54.0)]
 }
+
+// The numbers that a reader could match with the wrong ring, or couldn't read whole. With its white
+// edge, a number reaches 23.5 units from its spot, and the key's margins are 50 wide.
+fn unclear_numbers(rings: [Ring]) -> List<Int> {
+  spots = badge_spots(rings)
+  var unclear = List<Int>()
+  for at, (x, y) in spots {
+    touched = rings.filter(each => {
+      (x - F64(each.center.x)).hypot(y - F64(each.center.y)) <= F64(each.radius + 7) + 23.5
+    })
+
+    is_alone = spots.count(other => (x - other.0).hypot(y - other.1) <= 23.5 + 22.0) == 1
+    is_on_key = -26.5 <= x <= 1226.5 and -26.5 <= y <= 826.5
+    if not (touched == [rings[at]] and is_alone and is_on_key) { unclear.push(at + 1) }
+  }
+
+  unclear
+}
+
+test "the number of a window that's hemmed in doesn't touch the next window's ring" {
+  rings = [
+    ring_at(868, 267, 127),
+    ring_at(1025, 472, 64),
+    ring_at(1035, 350, 42),
+    ring_at(1087, 279, 31),
+    ring_at(1139, 354, 46),
+  ]
+  expect unclear_numbers(rings) == []
+}
