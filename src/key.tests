@@ -1,3 +1,4 @@
+import random
 import ./ring { Pixel, Radius, X, Y }
 
 fn ring_at(x: X, y: Y, radius: Radius) -> Ring { Ring { center: Pixel { x, y }, radius } }
@@ -41,4 +42,25 @@ test "the number of a window that's hemmed in doesn't touch the next window's ri
     ring_at(1139, 354, 46),
   ]
   expect unclear_numbers(rings) == []
+}
+
+// Fills one corner of a picture with rings, as tightly as a puzzle could. The smallest is what a
+// change of 4 mm gets on the widest page.
+fn crowded_rings(seed: Int) -> List<Ring> {
+  var rng = random.new(seed), rings = List<Ring>()
+  (left, top) = (800 * rng.below(2), 400 * rng.below(2))
+  for _ in 0..2000 {
+    (x, y) = (left + rng.between(0, 400), top + rng.between(0, 400))
+    next = ring_at(x, y, rng.between(25, 70))
+    to_edge = min(min(x, 1200 - x), min(y, 800 - y))
+    if next.radius + 7 <= to_edge + overhang and rings.all(each => each.is_clear_of(next)) {
+      rings.push(next)
+    }
+  }
+
+  rings
+}
+
+test "however crowded the key is, each number touches its own ring and nothing else" (seed: Int) {
+  expect unclear_numbers(crowded_rings(seed)) == []
 }
