@@ -31,6 +31,8 @@
   the inks, so a color page and a black-and-white one each need their own key.
 - Only the grandma and the grandpa have white hair. Ginger hair prints black in black and white.
 - Differences are numbered from left to right, and their names describe the second picture.
+- A number on the key sits outside its ring. Where it would touch another ring or number there, it
+  moves in across its own ring's line.
 - "This month" is by UTC.
 - A run replaces the four files in its folder without asking, and touches no others. One that's cut
   short may leave some of the four missing.

@@ -63,6 +63,8 @@ differ inside every ring and nowhere else. It's proved that no puzzle skips this
   `src/wording.tests` says what each phrase means, so a new one has to be added there.
 - The files have the two pictures in the right order. The key's rings lie over the changes in both,
   with the same numbers as their sentences, and the printed percentages and sizes are right.
+- Each number on the key touches its own ring, and no other ring or number.
+- Only the grandparents' hair prints white, so the names fit a black-and-white page too.
 - A month repeats and the next one differs.
 - A crash, a failing disk or a second run never leaves one puzzle's key beside another's pictures.
 

@@ -7,6 +7,7 @@ import ./ring { Ring, line_width }
 import ./shape { Point, picture_height, picture_width }
 
 const badge_radius = 22.0
+const badge_edge = 3.0
 
 // The rings, with their numbers. Each is lined with white, so that it stands out from the street.
 pub fn marks(rings: [Ring], inks: Inks) -> Html {
@@ -31,18 +32,26 @@ fn accent(inks: Inks) -> Text { inks.printed(:crimson).hex() }
 pub fn badge(number: Int, spot: Point, inks: Inks) -> Html {
   (x, y) = spot
   """
-    <circle cx="{x}" cy="{y}" r="{badge_radius}" fill="{accent(inks)}" stroke="#ffffff" stroke-width="3"/>
+    <circle cx="{x}" cy="{y}" r="{badge_radius}" fill="{accent(inks)}" stroke="#ffffff" stroke-width="{badge_edge}"/>
     <text x="{x}" y="{y + 10.0}" font-size="28" font-weight="bold" text-anchor="middle" fill="#ffffff">{number}</text>
 
     """
 }
 
-// Each number goes on the outside of its ring, wherever there's most room.
 fn badge_spots(rings: [Ring]) -> List<Point> {
   var spots = List<Point>()
   for own in rings {
-    others = rings.filter(each => each != own)
-    distance = F64(own.radius) + badge_radius
+    spots.push(badge_spot(own, rings.filter(each => each != own), spots))
+  }
+
+  spots
+}
+
+// A number goes on the outside of its ring, wherever there's most room. If it would touch something
+// even there, it moves in across the ring's line until it's clear.
+fn badge_spot(own: Ring, others: [Ring], badges: [Point]) -> Point {
+  for inward in 0..=own.radius {
+    distance = F64(own.radius - inward) + badge_radius
     choices = List.filled_by(16, step => {
       angle = tau * F64(step) / 16.0
       x = F64(own.center.x) + distance * angle.cos()
@@ -50,11 +59,12 @@ fn badge_spots(rings: [Ring]) -> List<Point> {
       (x.round(), y.round())
     })
 
-    best = choices.max_by(spot => room_at(spot, others, spots)) else panic("there are 16 choices")
-    spots.push(best)
+    best = choices.max_by(spot => room_at(spot, others, badges)) else panic("there are 16 choices")
+    if room_at(best, others, badges) > badge_radius + badge_edge / 2.0 { return best }
   }
 
-  spots
+  // Even the smallest ring is wider than a number, and nothing else reaches into it.
+  (F64(own.center.x), F64(own.center.y))
 }
 
 // The distance from a spot to the nearest other ring, badge or edge of the picture.
