@@ -50,6 +50,16 @@ test "the first picture is the same street, whatever the count, the width and th
   })
 }
 
+test "the pictures print at the width that was asked for, small or large" with scenarios {
+  width = each(90, 600)
+  with_tool(() => {
+    expect run_command("menu -n 1 -w {width}").exit_code == 0
+    for name in ["first", "second"] {
+      expect saved("menu/{name}.svg").contains("width=\"{width}mm\" height=\"{width * 2 / 3}mm\"")
+    }
+  })
+}
+
 // Change these only on purpose. If the same options start to give another puzzle, a cafe can't make
 // the key again for menus that it has already printed.
 test "January 2027 keeps its answers" with scenarios {

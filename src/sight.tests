@@ -27,6 +27,16 @@ test "what's in front is taken off, and the ring goes around what's left" {
     and seen.ring.center == Pixel { x: 134, y: 124 }
 }
 
+test "every layer in front is taken off" {
+  layers = [block(:red, 100, 200), block(:blue, 190, 300), block(:green, 0, 120)]
+  expect measure(layers.map(shapes => part.fixed(shapes)), 0, [], in_color)?.shown == 3500
+}
+
+test "a slight change of shade doesn't lengthen the change beside it" {
+  was = block(:red, 100, 130) + block(:cream, 130, 200)
+  expect look(was, block(:glow, 130, 200), in_color)?.span == 50  // The red block's height.
+}
+
 test "what's behind hides nothing" {
   parts = [part.fixed(block(:blue, 0, 300)), part.fixed(block(:red, 100, 200))]
   expect measure(parts, 1, [], in_color) is some(seen) and seen.shown == 5000

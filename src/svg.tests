@@ -14,3 +14,9 @@ test "a picture prints at the width that was asked for" {
   expect file.contains(`width="90mm" height="60mm" viewBox="0 0 1200 800"`)
   expect file.contains("<title>Cats &amp; dogs</title>")
 }
+
+test "outlines and the frame print as thick as they're measured" {
+  framed = picture([], :color, 0, 0).into_text()
+  expect framed.contains(`stroke-width="3" stroke-linejoin="round" stroke-linecap="round"`)
+  expect framed.contains(`<rect width="1200" height="800" fill="none" stroke-width="6"`)
+}
