@@ -7,6 +7,10 @@
   paper, so that any printer or copier keeps every change.
 - **Should the page and the key state their width?** Both give only the month, the seed and the
   count, so keys for two widths can have one heading and different answers.
+- **Should a tight fit get a second try?** The search tries one order of changes. Others often fit
+  two or three more, so retrying would refuse fewer requests, but take longer to refuse.
+- **Should a failed save keep the old puzzle?** The old files are removed first, so a full disk loses
+  them until they're made again. Keeping them would take temporary files in the folder.
 
 ## Rules that must always hold
 1. If the page says seven differences, there are seven: each is in one place, inside its own ring,
