@@ -1,16 +1,10 @@
 # Notes
 
 ## Open questions about the spec
-- **How small is too small?** The spec gives no numbers. The ones in rule 3 are a judgment, and
-  haven't been tried on children.
-- **Is a black-and-white page gray, or only black and white?** It's taken to be black ink on white
-  paper, so that any printer or copier keeps every change.
 - **Should the page and the key state their width?** Both give only the month, the seed and the
   count, so keys for two widths can have one heading and different answers.
 - **Should a tight fit get a second try?** The search tries one order of changes. Others often fit
   two or three more, so retrying would refuse fewer requests, but take longer to refuse.
-- **Should a failed save keep the old puzzle?** The old files are removed first, so a full disk loses
-  them until they're made again. Keeping them would take temporary files in the folder.
 
 ## Rules that must always hold
 1. If the page says seven differences, there are seven: each is in one place, inside its own ring,
@@ -19,7 +13,8 @@
 3. A child can see every difference on the printed page. At least half of it shows past whatever
    stands in front, and what shows is at least 4 mm across and covers at least 6 mm² (3 mm² in
    black and white, where it's mostly lines).
-4. On a black-and-white page, no difference depends on color, and nor does its name.
+4. On a black-and-white page, no difference depends on color, and nor does its name. Such a page is
+   black ink on white paper, with no gray.
 5. The key says truly what changed, and belongs to the pictures that are saved beside it.
 6. The same options always make the same puzzle, and each month gets a fresh one.
 
@@ -38,5 +33,6 @@
 - A number on the key sits outside its ring. Where it would touch another ring or number there, it
   moves in across its own ring's line.
 - "This month" is by UTC.
-- A run replaces the four files in its folder without asking, and touches no others. One that's cut
-  short may leave some of the four missing.
+- A run replaces the four files in its folder without asking, and touches no others. It resets their
+  permissions, and replaces an empty folder that has one of their names.
+- A save that fails or is cut short may lose the folder's old puzzle, since its options make it again.

@@ -32,6 +32,9 @@ differences at 120 mm, 12 at 90 mm and 7 at 80 mm. If yours don't fit, it says h
 for, which may not be the most that could fit, saves nothing and exits with 1. A wrong option exits
 with 2, and a failure to save or print with 3.
 
+**A failed save may lose the puzzle that was in the folder,** because the old files are removed
+first. To get it back, run the command again with that puzzle's options.
+
 ## What's proved, and what's tested
 
 **Proved,** of every puzzle that's made:
