@@ -78,6 +78,17 @@ test "January 2027 keeps its answers" with scenarios {
   })
 }
 
+test "February's menu and its smaller card have different answers, and different headings"
+    with scenarios {
+  with_tool(() => {
+    menu = run_command("menu -m 2027-02").stdout.lines()
+    card = run_command("card -m 2027-02 -w 90").stdout.lines()
+    expect menu[1] != card[1]
+    expect saved("menu/key.svg").contains(">February 2027, 120 mm, color: 7 differences<")
+    expect saved("card/key.svg").contains(">February 2027, 90 mm, color: 7 differences<")
+  })
+}
+
 test "this month ends at midnight UTC" with scenarios {
   with_tool(() => {
     scenarios.move_clock(24h * 30 + 14h + 55m)  // It was 09:00 on the first of March.
