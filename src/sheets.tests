@@ -1,7 +1,7 @@
 // These tests use a street of three blocks, so that every number can be worked out by hand.
 import random
 import time { YearMonth }
-import ./paint { Paint }
+import ./paint { Inks, Paint }
 import ./part { Part }
 import ./print { Millimeters, Print }
 import ./shape { Shape, flat, rectangle }
@@ -122,6 +122,66 @@ test "the page and the key both say which puzzle they are, and how many differen
   ]
   expect labels(file("key.svg"))[1].words == "May 2027: 3 differences"
   expect each_between(file("page.svg"), "<path d='M", " ") == ["570,1860", "650,1860", "730,1860"]
+}
+
+const month_names: List<Text> = [
+  "January", "February", "March", "April", "May", "June", "July", "August", "September", "October",
+  "November", "December",
+]
+
+// The options that someone would type, with only a label to go by.
+fn options_from(label: Str) -> (Edition, Print)? {
+  var fields = label.split_text(", ").list()
+  inks: Inks = match try fields.pop() {
+    "color" => :color
+    "black and white" => :black_and_white
+    else => return none
+  }
+
+  width = try Millimeters.of(try (try (try fields.pop()).strip_suffix(" mm")).to_int())
+  seed = match fields {
+    [_] => 0
+    [_, stated] => try (try stated.strip_prefix("seed ")).to_int()
+    else => return none
+  }
+
+  (name, some(year)) = fields[0].cut(' ') else return none
+  number = 1 + try month_names.find_where(each => each == name)
+  (
+    Edition { month: try YearMonth.parse("{year}-{number.zero_pad(2)}"), seed },
+    Print { width, inks },
+  )
+}
+
+type Roomy = Millimeters where it >= 30  // The hat below is too small to see on a narrower page.
+
+fn one_change(print: Print) -> Puzzle {
+  var rng = random.new(0)
+  puzzle.make(
+    [Part("hat", "The hat", block(:navy, 400, 300, 600, 400)).removable()],
+    1,
+    print,
+    edit rng,
+  )
+}
+
+test "every sheet and the printed answers give all the options that made them" (
+  edition: Edition,
+  width: Roomy,
+  inks: Inks,
+) {
+  set_time_limit(120s)
+  print = Print { width, inks }
+  made = one_change(print)
+  [first, second, page, key_file] = all(made, edition).map(each => each.contents.replace(`"`, "'"))
+    else panic("there are four files")
+  label = labels(page)[2].words
+  expect options_from(label) == (edition, print)
+  expect labels(key_file)[1].words == "{label}: 1 difference"
+  expect answers(made, edition).lines()[0] == "{label}: 1 difference in the second picture"
+  for picture in [first, second] {
+    expect each_between(picture, "<title>", "</title>") == ["A rainy street, {label}"]
+  }
 }
 
 // The least room between two raindrops' lines, on a page with this many differences.
