@@ -1,8 +1,6 @@
 # Notes
 
 ## Open questions about the spec
-- **Should the page and the key state their width?** Both give only the month, the seed and the
-  count, so keys for two widths can have one heading and different answers.
 - **Should a tight fit get a second try?** The search tries one order of changes. Others often fit
   two or three more, so retrying would refuse fewer requests, but take longer to refuse.
 
@@ -17,6 +15,8 @@
    black ink on white paper, with no gray.
 5. The key says truly what changed, and belongs to the pictures that are saved beside it.
 6. The same options always make the same puzzle, and each month gets a fresh one.
+7. Two keys with the same heading have the same answers, and a printed page gives all the options
+   that make its key again.
 
 ## Other rules
 - Umbrellas are tried first, so one changes unless none can be seen at that size. After that, the

@@ -27,6 +27,11 @@ It prints the answers, with how much of each change shows, and saves four files 
 - `page.svg` has both under a title, and fits on A5 at the default width.
 - `key.svg` rings, numbers and names the differences.
 
+A label such as `September 2027, seed 12, 90 mm, black and white` stands at the foot of the page, in
+the key's heading, in the two pictures' titles and on the first printed line. It gives the month,
+the seed unless it's 0, the width that was asked for and the inks. Those and the number of
+differences, which the page also states, are the options that make its key again.
+
 Print them at 100% or larger, since the changes were judged at that size. There's room for about 20
 differences at 120 mm, 12 at 90 mm and 7 at 80 mm. If yours don't fit, it says how many it found room
 for, which may not be the most that could fit, saves nothing and exits with 1. A wrong option exits
@@ -69,6 +74,7 @@ differ inside every ring and nowhere else. It's proved that no puzzle skips this
 - Each number on the key touches its own ring, and no other ring or number.
 - Only the grandparents' hair prints white, so the names fit a black-and-white page too.
 - A month repeats and the next one differs.
+- The month, the seed, the width and the inks can be read back from every label.
 - A crash, a failing disk or a second run never leaves one puzzle's key beside another's pictures.
 
 `test/browser.py` has Chromium draw the two pictures and the key, and checks the count, the rings,

@@ -2,21 +2,32 @@
 import random { Rng }
 import time { YearMonth }
 import zone
+import ./print { Print }
 
 pub data Edition { month: YearMonth, seed: Int }
 
 pub fn Edition.generator(self) -> Rng { random.stream(@seed, 12 * @month.year + @month.month) }
 
-// It's printed on the page and on the key, so that they can be matched up.
-pub fn Edition.label(self) -> Text {
+// It's printed on the page and on the key, so that they can be matched up and made again. With the
+// count, which both of them state, it's all that the answers depend on.
+pub fn Edition.label(self, print: Print) -> Text {
   month = zone.format("%B %Y", @month.first_day().start_of_day())
-  if @seed == 0 { month } else { "{month}, seed {@seed}" }
+  seed = if @seed == 0 { "" } else { ", seed {@seed}" }
+  inks = match print.inks {
+    :color => "color"
+    :black_and_white => "black and white"
+  }
+
+  "{month}{seed}, {print.width} mm, {inks}"
 }
 
-expect Edition { month: YearMonth { year: 2027, month: 2 }, seed: 0 }.label() == "February 2027"
-
-expect Edition { month: YearMonth { year: 2027, month: 2 }, seed: -3 }.label()
-  == "February 2027, seed -3"
+test "a label has a seed only if it isn't 0" {
+  month = YearMonth { year: 2027, month: 2 }
+  expect Edition { month, seed: 0 }.label(Print { width: 120, inks: :color })
+    == "February 2027, 120 mm, color"
+  expect Edition { month, seed: -3 }.label(Print { width: 200, inks: :black_and_white })
+    == "February 2027, seed -3, 200 mm, black and white"
+}
 
 test "no two months of a century start from the same random number" {
   var firsts = Set<u64>()

@@ -11,7 +11,9 @@ test "it saves two different pictures at print size, and lists seven answers" wi
   with_tool(() => {
     run = run_command("menu")
     expect run.exit_code == 0 and run.stderr == ""
-    expect run.stdout.starts_with("March 2027: 7 differences in the second picture\n1. ")
+    expect run.stdout.starts_with(
+      "March 2027, 120 mm, color: 7 differences in the second picture\n1. "
+    )
     expect run.stdout.count("% shows, ") == 7
     expect saved("menu/first.svg") != saved("menu/second.svg")
     expect saved("menu/first.svg").contains(`width="120mm" height="80mm"`)
@@ -65,7 +67,7 @@ test "the pictures print at the width that was asked for, small or large" with s
 test "January 2027 keeps its answers" with scenarios {
   with_tool(() => {
     expect run_command("menu --month 2027-01").stdout == """
-      January 2027: 7 differences in the second picture
+      January 2027, 120 mm, color: 7 differences in the second picture
       1. A window of the first house is a diamond. (100% shows, 6 mm across)
       2. The first house's chimney blows its smoke the other way. (100% shows, 12 mm across)
       3. A puddle is bigger. (97% shows, 15 mm across)
@@ -73,6 +75,69 @@ test "January 2027 keeps its answers" with scenarios {
       5. The cafe's roof is pointed. (99% shows, 23 mm across)
       6. The man's hat is missing. (100% shows, 5 mm across)
       7. The boy's umbrella leans the other way. (94% shows, 20 mm across)
+
+      """
+  })
+}
+
+test "other widths, inks, seeds and counts keep their answers, under their own labels"
+    with scenarios {
+  set_time_limit(120s)
+  with_tool(() => {
+    expect run_command("menu -m 2027-02").stdout == """
+      February 2027, 120 mm, color: 7 differences in the second picture
+      1. The woman's bag is square. (83% shows, 5 mm across)
+      2. The girl's umbrella is missing. (96% shows, 16 mm across)
+      3. The toy boat is bigger. (100% shows, 11 mm across)
+      4. A flower box on the third house is missing. (100% shows, 6 mm across)
+      5. The cafe's door is arched, with no window. (65% shows, 5 mm across)
+      6. The cafe's chimney blows its smoke the other way. (99% shows, 12 mm across)
+      7. A bird flies the other way. (100% shows, 8 mm across)
+
+      """
+
+    expect run_command("menu -m 2027-02 -w 90").stdout == """
+      February 2027, 90 mm, color: 7 differences in the second picture
+      1. The girl's umbrella is missing. (95% shows, 12 mm across)
+      2. The dog faces the other way. (100% shows, 8 mm across)
+      3. The man's bag is bigger. (96% shows, 5 mm across)
+      4. A puddle is smaller. (91% shows, 12 mm across)
+      5. A flower box on the third house is missing. (99% shows, 5 mm across)
+      6. The toddler's hat is a top hat. (100% shows, 5 mm across)
+      7. The cafe's roof has a flat top. (95% shows, 15 mm across)
+
+      """
+
+    expect run_command("menu -m 2027-02 -b").stdout == """
+      February 2027, 120 mm, black and white: 7 differences in the second picture
+      1. The first house's roof has a flat top. (91% shows, 27 mm across)
+      2. The woman's bag is square. (90% shows, 5 mm across)
+      3. The girl's umbrella is missing. (90% shows, 16 mm across)
+      4. A bird is bigger. (100% shows, 11 mm across)
+      5. The toy boat is bigger. (100% shows, 11 mm across)
+      6. A flower box on the third house is missing. (100% shows, 6 mm across)
+      7. The cafe's chimney blows its smoke the other way. (95% shows, 12 mm across)
+
+      """
+
+    expect run_command("menu -m 2027-09 -s 12 -n 1 -w 90 -b").stdout == """
+      September 2027, seed 12, 90 mm, black and white: 1 difference in the second picture
+      1. The woman's umbrella is missing. (86% shows, 14 mm across)
+
+      """
+
+    expect run_command("menu -m 2027-02 -s 0 -n 3 -w 200").stdout == """
+      February 2027, 200 mm, color: 3 differences in the second picture
+      1. The woman's bag is square. (83% shows, 9 mm across)
+      2. The girl's umbrella is missing. (96% shows, 26 mm across)
+      3. The cafe's chimney blows its smoke the other way. (99% shows, 21 mm across)
+
+      """
+
+    expect run_command("menu -m 2027-09 -s -9223372036854775808 -n 2 -b").stdout == """
+      September 2027, seed -9223372036854775808, 120 mm, black and white: 2 differences in the second picture
+      1. The second house's attic window is missing. (90% shows, 6 mm across)
+      2. The toddler's umbrella leans the other way. (93% shows, 14 mm across)
 
       """
   })
@@ -92,9 +157,9 @@ test "February's menu and its smaller card have different answers, and different
 test "this month ends at midnight UTC" with scenarios {
   with_tool(() => {
     scenarios.move_clock(24h * 30 + 14h + 55m)  // It was 09:00 on the first of March.
-    expect run_command("menu -n 1").stdout.starts_with("March 2027: 1 difference in")
+    expect run_command("menu -n 1").stdout.starts_with("March 2027, 120 mm, color: 1 difference in")
     scenarios.move_clock(10m)
-    expect run_command("menu -n 1").stdout.starts_with("April 2027: 1 difference in")
+    expect run_command("menu -n 1").stdout.starts_with("April 2027, 120 mm, color: 1 difference in")
   })
 }
 

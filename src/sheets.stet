@@ -17,7 +17,7 @@ const key_second_top = first_top + picture_height + 2 * margin
 
 // The two pictures have one title, so that they differ in nothing but their shapes.
 pub fn all(puzzle: Puzzle, edition: Edition) -> List<Sheet> {
-  title = "A rainy street, {edition.label()}"
+  title = "A rainy street, {edition.label(puzzle.print)}"
   first = svg.picture_file(title, puzzle.first_picture(), puzzle.print)
   second = svg.picture_file(title, puzzle.second_picture(), puzzle.print)
   [
@@ -43,7 +43,7 @@ fn puzzle_page(puzzle: Puzzle, edition: Edition) -> Text {
     )
   }
 
-  body.push(centered(edition.label(), drops_y + 100, 28))
+  body.push(centered(edition.label(puzzle.print), drops_y + 100, 28))
   question = "Can you find {count_of_differences(puzzle)}? Fill in a raindrop for each!"
   sheet(puzzle, "Spot the Changed Umbrella", question, body, drops_y + 130)
 }
@@ -66,7 +66,13 @@ fn key_page(puzzle: Puzzle, edition: Edition) -> Text {
     body.push("<text x='{margin + 60}' y='{y}' font-size='34'>{difference.sentence}</text>\n")
   }
 
-  sheet(puzzle, "Answers", "{edition.label()}: {count_of_differences(puzzle)}", body, y + margin)
+  sheet(
+    puzzle,
+    "Answers",
+    "{edition.label(puzzle.print)}: {count_of_differences(puzzle)}",
+    body,
+    y + margin,
+  )
 }
 
 // The key has each ring twice. One that sticks out of the first picture mustn't meet one that
@@ -119,7 +125,7 @@ fn count_of_differences(puzzle: Puzzle) -> Text {
 // Lists the differences, with how much of each shows on paper.
 pub fn answers(puzzle: Puzzle, edition: Edition) -> Text {
   unit_mm = F64(puzzle.print.width) / F64(picture_width)
-  var text = "{edition.label()}: {count_of_differences(puzzle)} in the second picture\n"
+  var text = "{edition.label(puzzle.print)}: {count_of_differences(puzzle)} in the second picture\n"
   for at, difference in puzzle.differences {
     seen = difference.seen
     percent = 100 * seen.shown / seen.whole

@@ -99,7 +99,7 @@ test "each sentence on the key has its ring's number beside it, under the pictur
 
 test "the answers say how much shows, and its size at the width that's printed" {
   expect answers(three_changes(120), may) == """
-    May 2027: 3 differences in the second picture
+    May 2027, 120 mm, color: 3 differences in the second picture
     1. The hat is missing. (70% shows, 7 mm across)
     2. The umbrella is bigger. (100% shows, 20 mm across)
     3. The bag is missing. (100% shows, 8 mm across)
@@ -118,9 +118,9 @@ test "the page and the key both say which puzzle they are, and how many differen
   expect labels(file("page.svg")).map(label => label.words) == [
     "Spot the Changed Umbrella",
     "Can you find 3 differences? Fill in a raindrop for each!",
-    "May 2027",
+    "May 2027, 120 mm, color",
   ]
-  expect labels(file("key.svg"))[1].words == "May 2027: 3 differences"
+  expect labels(file("key.svg"))[1].words == "May 2027, 120 mm, color: 3 differences"
   expect each_between(file("page.svg"), "<path d='M", " ") == ["570,1860", "650,1860", "730,1860"]
 }
 
