@@ -32,6 +32,7 @@
 - Differences are numbered from left to right, and their names describe the second picture.
 - A number on the key sits outside its ring. Where it would touch another ring or number there, it
   moves in across its own ring's line.
+- A long label is set in smaller type, so that it lies whole on its sheet, on one line.
 - "This month" is by UTC.
 - A run replaces the four files in its folder without asking, and touches no others. It resets their
   permissions, and replaces an empty folder that has one of their names.

@@ -78,4 +78,5 @@ differ inside every ring and nowhere else. It's proved that no puzzle skips this
 - A crash, a failing disk or a second run never leaves one puzzle's key beside another's pictures.
 
 `test/browser.py` has Chromium draw the two pictures and the key, and checks the count, the rings,
-the sizes and the inks against its pixels. It's skipped where there's no Chromium.
+the sizes and the inks against its pixels. It also checks that long labels lie whole on their sheets,
+in several fonts. It's skipped where there's no Chromium.

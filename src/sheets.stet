@@ -104,7 +104,13 @@ fn pictures(puzzle: Puzzle, second_top: Int) -> List<Html> {
   ]
 }
 
-fn centered(words: Str, y: Int, size: Int) -> Html {
+// The reader's computer picks the font. In a wide one, a line that's half digits takes about this
+// share of the font size for each character.
+const character_width_percent = 58
+
+// A line that would be wider than the pictures is set smaller.
+fn centered(words: Str, y: Int, usual_size: Int) -> Html {
+  size = min(usual_size, 100 * picture_width / (character_width_percent * words.size))
   "<text x='{sheet_width / 2}' y='{y}' font-size='{size}' text-anchor='middle'>{words}</text>\n"
 }
 

@@ -184,6 +184,34 @@ test "every sheet and the printed answers give all the options that made them" (
   }
 }
 
+// The lines that are centered on a sheet, each with its font size.
+fn centered_lines(sheet_file: Str) -> List<(Text, F64)> {
+  each_between(sheet_file, "<text x='650' ", "</text>")
+    .map(each => ("{each.cut('>').1 else panic("the tag ends")}", attribute(each, "font-size")))
+}
+
+test "an everyday label, the titles and the question are at full size" {
+  september = Edition { month: YearMonth { year: 2027, month: 9 }, seed: 0 }
+  made = one_change(Print { width: 120, inks: :black_and_white })
+  expect centered_lines(puzzle_page(made, september)).map(each => each.1) == [64.0, 36.0, 28.0]
+  expect centered_lines(key_page(made, september)).map(each => each.1) == [64.0, 36.0]
+
+  question = centered("Can you find 30 differences? Fill in a raindrop for each!", 140, 36)
+  expect attribute(question.into_text(), "font-size") == 36.0
+}
+
+// test/browser.py measures such lines in real fonts.
+test "however long the seed and the width are, each line fits, on a sheet of the same size" {
+  seed = each(12, 88_888_888, Int.min_value())
+  edition = Edition { month: YearMonth { year: 2027, month: 9 }, seed }
+  made = one_change(Print { width: each(120, Int.max_value()), inks: each(Inks.all) })
+  (page, key_file) = (puzzle_page(made, edition), key_page(made, edition))
+  expect page.contains(`viewBox="0 0 1300 1990"`) and key_file.contains(`viewBox="0 0 1300 2072"`)
+  for (words, size) in centered_lines(page) + centered_lines(key_file) {
+    expect size >= 20.0 and 0.62 * size * F64(words.size) <= 1300.0  // A typewriter's is 0.6.
+  }
+}
+
 // The least room between two raindrops' lines, on a page with this many differences.
 fn gap_between_raindrops(count: Int) -> F64 {
   street = List.filled_by(count, at => {

@@ -67,6 +67,21 @@ function compare(key, at) {
 onload = () => { document.body.textContent = JSON.stringify(puzzles.map(compare)); };
 """
 
+# Measures every line of text on the sheets, in their own font and in others that a reader's computer
+# might pick. It lists those that reach past an edge.
+OVERFLOW = """
+onload = () => {
+  const lines = [...document.querySelectorAll("svg > g > text, svg > g > g:not([transform]) > text")];
+  const cut = ["", "sans-serif", "DejaVu Sans", "Verdana", "monospace"].flatMap(font => lines.filter(line => {
+    line.style.fontFamily = font;
+    const box = line.getBBox(), sheet = line.ownerSVGElement.viewBox.baseVal;
+    return box.x < 0 || box.y < 0 || box.x + box.width > sheet.width || box.y + box.height > sheet.height;
+  }).map(line => [font, line.textContent]));
+  const labels = lines.filter(line => line.textContent.includes(" mm, ")).length;
+  document.body.textContent = JSON.stringify({labels, cut});
+};
+"""
+
 
 def rings_on_key(folder):
     """Returns each ring's center, and the radii of its line's inner and outer edges."""
@@ -106,6 +121,11 @@ def compare_in_browser(folders):
     for folder, name in itertools.product(folders, FILES):
         encoded = base64.b64encode((folder / name).read_bytes()).decode()
         page += f"<img hidden src='data:image/svg+xml;base64,{encoded}'>"
+    return run_in_browser(page)
+
+
+def run_in_browser(page):
+    """Returns the JSON that the page's script leaves in its body."""
     Path("compare.html").write_text(page)
     command = ["chromium", "--headless", "--no-sandbox", "--disable-gpu", "--user-data-dir=profile"]
     command += ["--dump-dom", Path("compare.html").resolve().as_uri()]
@@ -149,9 +169,24 @@ def check_seed(seed):
             assert (span + 1) * mm >= 4, f"too short, {where}"
 
 
+def check_labels():
+    seeds = [0, 12, 888888, 888888888888, -2**63]
+    requests = list(itertools.product(seeds, [120, 2**63 - 1], [[], ["-b"]]))
+    page = f"<script>{OVERFLOW}</script>"
+    for seed, width, inks in requests:
+        options = f"-m 2028-09 -s {seed} -n 10 -w {width}".split() + inks
+        subprocess.check_output([os.environ["PROGRAM"], "labeled", *options])
+        for name in ["page.svg", "key.svg"]:
+            # Only the viewBox is kept, since no browser can lay out the widest sheets.
+            page += re.sub(r'(width|height)="[^"]*mm"', "", Path("labeled", name).read_text())
+    seen = run_in_browser(page)
+    assert seen == {"labels": 2 * len(requests), "cut": []}, f"a line runs off its sheet: {seen}"
+
+
 if not shutil.which("chromium"):
     Path(os.environ["SKIP_FILE"]).write_text("chromium isn't installed")
     sys.exit(0)
 
+check_labels()
 for seed in range(int(sys.argv[1]) if len(sys.argv) > 1 else 3):
     check_seed(seed)
