@@ -154,10 +154,12 @@ const lookalikes: List<Paints> = Paint.all.map(paint => {
 // For each pixel, the paints in the square that reaches this far on each side of it.
 fn paints_near(canvas: Canvas, reach: Int) -> List<Paints> {
   width = canvas.area.width()
-  var near = canvas.pixels.map(paint => just(paint))
-  for _ in 0..reach {
-    for start in 0..near.size by width { spread(edit near[start..start + width], 1) }
-    spread(edit near, width)
+  var near = canvas.pixels.map(paint => just(paint)), reached = 0
+  while reached < reach {
+    step = min(reached + 1, reach - reached)  // A longer one would miss pixels by the edge.
+    for start in 0..near.size by width { spread(edit near[start..start + width], step) }
+    spread(edit near, step * width)
+    reached += step
   }
 
   near

@@ -175,7 +175,7 @@ fn has_match(canvas: Canvas, index: Int, paint: Paint, reach: Int) -> Bool {
 }
 
 test "plain changes match a search of every pixel's neighbors" (was: Patch, now: Patch) {
-  reach = each(1, 2, 3)
+  reach = each(1..=10)  // The last ones reach across the whole canvas.
   before = patchwork(was)
   after = patchwork(now)
   for index, is_plain in plain_changes(before, after, reach) {
