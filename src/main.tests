@@ -192,6 +192,16 @@ test "black-and-white files have no other color" with scenarios {
   })
 }
 
+test "a street with room for seven isn't refused because the first try found six" with scenarios {
+  set_time_limit(120s)
+  options = each("-m 2027-05 -w 70 -b", "-m 2027-12 -w 60")
+  with_tool(() => {
+    run = run_command("menu {options}")
+    expect run.stderr == "" and run.exit_code == 0
+    expect run.stdout.count("% shows, ") == 7 and run.stdout.contains("umbrella")
+  })
+}
+
 test "a puzzle that can't be made fairly is refused, and the last one is kept" with scenarios {
   with_tool(() => {
     expect run_command("menu -n 1").exit_code == 0
