@@ -115,3 +115,58 @@ test "a real street gets a changed umbrella and all four kinds of change, as its
     }
   }
 }
+
+// A row of blocks, each in its own slot. The rings of two neighbors would overlap, so how many fit
+// depends on the order. A speck is too small to see.
+type Slot = empty | hat | speck
+type Row = List<Slot> where it.size <= 12
+type Few = Int where 1 <= it <= 6
+
+// An umbrella stands in the slot after the row's last.
+fn row_of(slots: Row) -> List<(Int, Part)> {
+  var filled = List<(Int, Part)>()
+  for at, slot in slots {
+    size = if slot == :speck { 20.0 } else { 60.0 }
+    if slot != :empty { filled.push((at, block("hat", F64(30 + 90 * at), size))) }
+  }
+
+  filled + [(slots.size, block("umbrella", F64(30 + 90 * slots.size)))]
+}
+
+// The slots that one try keeps, in the order that it keeps them, if it goes on to the end.
+fn kept_by_hand(slots: Row, order: [Int]) -> List<Int> {
+  var kept: List<Int> = [slots.size]
+  for at in order {
+    if slots.get(at) == :hat and kept.all(other => (other - at).abs() > 1) { kept.push(at) }
+  }
+
+  kept
+}
+
+test "a puzzle comes from the first of ten tries that fits, or the refusal gives the best of them" (
+  slots: Row,
+  wanted: Few,
+  seed: Int,
+) {
+  set_time_limit(120s)
+  (places, parts) = (row_of(slots).map(each => each.0), row_of(slots).map(each => each.1))
+  var rng = random.new(seed), by_try = List<List<Int>>()
+  for _ in 0..10 { by_try.push(kept_by_hand(slots, shuffled(edit rng, places))) }
+
+  most = by_try.map(kept => kept.size).max() else panic("there are ten")
+  for count in [wanted, most, most + 1] {
+    if by_try.first_where(kept => kept.size >= count) is some(kept) {
+      expect puzzle_of(parts, count, seed).differences.map(each => places[each.part])
+        == kept[..count].sorted()
+    } else {
+      expect puzzle_of(parts, count, seed) fails NoRoom { found } and found == most
+    }
+  }
+}
+
+test "a try that starts with the middle one of three hats isn't the last word" {
+  parts = row_of([:hat, :hat, :hat, :empty]).map(each => each.1)
+  seed = each(0..6)
+  expect puzzle_of(parts, 3, seed).differences.map(each => each.part) == [0, 2, 3]
+  expect puzzle_of(parts, 4, seed) fails NoRoom { found: 3 }
+}
