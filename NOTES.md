@@ -1,8 +1,7 @@
 # Notes
 
 ## Open questions about the spec
-- **Should a tight fit get a second try?** The search tries one order of changes. Others often fit
-  two or three more, so retrying would refuse fewer requests, but take longer to refuse.
+None.
 
 ## Rules that must always hold
 1. If the page says seven differences, there are seven: each is in one place, inside its own ring,
@@ -17,10 +16,14 @@
 6. The same options always make the same puzzle, and each month gets a fresh one.
 7. Two keys with the same heading have the same answers, and a printed page gives all the options
    that make its key again.
+8. A puzzle that took several tries is as fair as any other. Every rule for choosing and judging
+   changes holds on each try.
+9. Options that have made a puzzle keep its pictures, rings and sentences, since it may be in print.
 
 ## Other rules
 - Umbrellas are tried first, so one changes unless none can be seen at that size. After that, the
   next change is the least like those already made. No part changes twice.
+- A refusal comes within a few seconds.
 - An edge that moves by 0.4 mm or less, or a slight change of shade, doesn't count toward what shows.
 - A change that something cuts into separate patches is replaced, since it could be counted twice.
   A gap of about a hundredth of the picture's width, such as a lamppost's, doesn't cut it.

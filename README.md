@@ -33,9 +33,12 @@ the seed unless it's 0, the width that was asked for and the inks. Those and the
 differences, which the page also states, are the options that make its key again.
 
 Print them at 100% or larger, since the changes were judged at that size. There's room for about 20
-differences at 120 mm, 12 at 90 mm and 7 at 80 mm. If yours don't fit, it says how many it found room
-for, which may not be the most that could fit, saves nothing and exits with 1. A wrong option exits
-with 2, and a failure to save or print with 3.
+differences at 120 mm, 12 at 90 mm and 7 at 80 mm.
+
+It makes up to ten tries on the same street, each taking the changes in another order, and keeps the
+first that fits. It looks no further, so it can still miss a tight fit. If no try fits, it saves
+nothing, exits with 1 and says the most that any try found room for. Unless that's 0, asking for
+that many makes a puzzle. A wrong option exits with 2, and a failure to save or print with 3.
 
 **A failed save may lose the puzzle that was in the folder,** because the old files are removed
 first. To get it back, run the command again with that puzzle's options.
@@ -66,7 +69,10 @@ or as printed answers, and they don't say that a puzzle will be found.
 differ inside every ring and nowhere else. It's proved that no puzzle skips this check.
 
 **Only tested:**
-- A puzzle is found at the usual sizes. The search never undoes a choice, so it can miss a tight fit.
+- A puzzle is found at the usual sizes. A refusal comes only after ten tries, its number is the best
+  of them, and asking for that many works.
+- An umbrella is tried first on every try.
+- A sample of puzzles that may be in print keep their pictures, rings and sentences.
 - Every phrase that the key can use is true of the drawing, and names the right house or person.
   `src/wording.tests` says what each phrase means, so a new one has to be added there.
 - The files have the two pictures in the right order. The key's rings lie over the changes in both,

@@ -202,6 +202,26 @@ test "a street with room for seven isn't refused because the first try found six
   })
 }
 
+test "forty differences on a small card are refused, and nothing is saved" with scenarios {
+  set_time_limit(120s)
+  with_tool(() => {
+    run = run_command("menu -m 2027-01 -n 40 -w 60 -b")
+    expect run.exit_code == 1 and run.stdout == "" and run.stderr.contains("found room for ")
+    expect read_file("menu/first.svg") is none
+  })
+}
+
+test "a puzzle that took several tries is on the same street, and is the same every time"
+    with scenarios {
+  set_time_limit(120s)
+  with_tool(() => {
+    expect run_command("a -m 2027-12 -w 60") == run_command("b -m 2027-12 -w 60")
+    expect saved("a/key.svg") == saved("b/key.svg")
+    expect run_command("c -m 2027-12 -w 60 -n 1").exit_code == 0
+    expect saved("c/first.svg") == saved("a/first.svg")
+  })
+}
+
 test "a puzzle that can't be made fairly is refused, and the last one is kept" with scenarios {
   with_tool(() => {
     expect run_command("menu -n 1").exit_code == 0

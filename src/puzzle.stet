@@ -1,5 +1,5 @@
 // Chooses the differences. Changes are tried one at a time, and one that's hidden, too small or in
-// another's way is replaced by the next.
+// another's way is replaced by the next. If too few fit, it starts again in another order.
 import random { Rng }
 import ./canvas { Canvas, inside_frame }
 import ./dice { shuffled }
@@ -11,6 +11,10 @@ import ./sight { Sighting }
 
 // How far a ring may stick out of its picture, into the key's margins.
 pub const overhang = 44
+
+// Each try takes the changes in a new random order, drawn after those of the tries before it. So
+// allowing more tries can't alter a puzzle that fewer would make.
+const tries = 10
 
 pub type Wanted = Int where it >= 1
 
@@ -69,7 +73,7 @@ spec fn is_true_of(difference: Difference, first: [Part], second: [Part]) -> Boo
     and difference.sentence == "{was.name} {change.says}."
 }
 
-// Every change has been tried, and only this many could be kept.
+// No try had room for enough differences. This is the most that any of them kept.
 pub data NoRoom { found: Int }
 
 // Positions in the street, and in that part's changes.
@@ -83,15 +87,29 @@ pub fn make(street: [Part], wanted: Wanted, print: Print, edit rng: Rng) -> Puzz
     identical(result.first_picture(), street.flat_map(piece => piece.shapes))
   }
 
+  var most = 0
+  for _ in 0..tries {
+    puzzle = one_try(street, wanted, print, shuffled(edit rng, candidates(street)))
+    if puzzle.differences.size == wanted {
+      if not puzzle.differs_only_as_keyed() { panic("the pictures don't match their key") }
+      return puzzle
+    }
+
+    most = max(most, puzzle.differences.size)
+  }
+
+  fail NoRoom { found: most }
+}
+
+// Changes the street until it has enough differences, or there's nothing left to try. `wanted` only
+// says when to stop, so a smaller request makes the same choices as far as it goes.
+fn one_try(street: [Part], wanted: Wanted, print: Print, take untried: List<Candidate>) -> Puzzle {
   var puzzle = Puzzle { print, first: street, second: street }
-  var untried = shuffled(edit rng, candidates(street))
   while puzzle.differences.size < wanted {
-    next = untried.find_min_by(each => puzzle.sameness(each))
-      else fail NoRoom { found: puzzle.differences.size }
+    next = untried.find_min_by(each => puzzle.sameness(each)) else break
     puzzle.try_change(untried.remove(next))
   }
 
-  if not puzzle.differs_only_as_keyed() { panic("the pictures don't match their key") }
   puzzle
 }
 

@@ -22,6 +22,12 @@ for month in 2027-01 2027-02 2027-04 2027-10 2028-01 2028-04 2028-10; do
 done
 [ "$(cksum < in-print)" = "2983013696 13637447" ]
 
+# A very narrow picture is the slowest to search, and is still refused within a few seconds.
+code=0
+(ulimit -t 8; "$PROGRAM" narrow --month 2027-05 --width 8) 2> refusal || code=$?
+[ $code = 1 ]
+[ ! -e narrow ]
+
 # The largest request tries every change, and says how many fit. Asking for that many works.
 most=9223372036854775807
 code=0
