@@ -19,6 +19,11 @@ None.
 8. A puzzle that took several tries is as fair as any other. Every rule for choosing and judging
    changes holds on each try.
 9. Options that have made a puzzle keep its pictures, rings and sentences, since it may be in print.
+10. Printed at 100% on the paper that was named, nothing on any sheet is cut off or reaches into the
+    margins, rings and numbers included.
+11. On named paper, the page's pictures measure exactly the width on its label, and are the puzzle
+    that this width makes without `--paper`.
+12. The key's sheets together name every difference once, and all belong to the pictures beside them.
 
 ## Other rules
 - Umbrellas are tried first, so one changes unless none can be seen at that size. After that, the
@@ -35,8 +40,19 @@ None.
 - Differences are numbered from left to right, and their names describe the second picture.
 - A number on the key sits outside its ring. Where it would touch another ring or number there, it
   moves in across its own ring's line.
-- A long label is set in smaller type, so that it lies whole on its sheet, on one line.
+- Without `--paper`, a long label is set in smaller type, so that it lies whole on its sheet, on one
+  line. With it, long lines wrap, and type is at least 2.5 mm, except for the numbers on the
+  pictures. Words never run into each other, a picture or a ring.
+- A paper's width and height are used as given, unless `--landscape` turns it. The `x` between them
+  may be a capital.
+- The page's pictures are always 5 mm apart. Spare height goes to a larger title, question, raindrops
+  and label, as far as suits the pictures' width, and the rest is shared above and below.
+- On named paper, the key's pictures are the widest that leave room for the sentences in 2.5 mm type,
+  whatever `--width` is. The type then grows into any room that's left, up to 3.5 mm.
+- The key's sentences go under its pictures or to their right, in columns at least 45 mm wide. A key
+  is only continued if they don't fit with 70 mm pictures.
 - "This month" is by UTC.
-- A run replaces the four files in its folder without asking, and touches no others. It resets their
-  permissions, and replaces an empty folder that has one of their names.
+- A run replaces the puzzle's files in its folder without asking, and touches no others. It resets
+  their permissions, and replaces an empty folder that has one of their names. `key-continued.svg`
+  is one of them, so a save that doesn't need it removes an old one, with or without `--paper`.
 - A save that fails or is cut short may lose the folder's old puzzle, since its options make it again.
