@@ -1,0 +1,75 @@
+// The paper that the sheets are printed on, and how wide the page's pictures can be on it.
+import ./print { Millimeters }
+
+pub type Side = Int where 1 <= it <= 2000
+pub type Margin = Int where it >= 0
+
+// In millimeters.
+pub data PaperSize { width: Side, height: Side }
+
+PaperSize is Shown {
+  fn text(self) -> Text { "{@width}x{@height}" }
+}
+
+pub PaperSize is FromText {
+  misfit = "must be A3, A4, A5, letter, or WIDTHxHEIGHT in whole millimeters from 1 to 2000"
+
+  fn read(text: Str) -> PaperSize? {
+    name = text.lower_ascii()
+    match name[..] {
+      "a3" => PaperSize { width: 297, height: 420 }
+      "a4" => PaperSize { width: 210, height: 297 }
+      "a5" => PaperSize { width: 148, height: 210 }
+      "letter" => PaperSize { width: 216, height: 279 }
+      else => {
+        (width, height) = name.cut('x')
+        PaperSize { width: try read_side(width), height: try read_side(try height) }
+      }
+    }
+  }
+}
+
+fn read_side(digits: Str) -> Side? { Side.of(try digits.parse_digits(10)) }
+
+pub fn PaperSize.landscape(self) -> PaperSize {
+  PaperSize { width: max(@width, @height), height: min(@width, @height) }
+}
+
+pub table Arrangement | words: Str {
+  stacked             | "stacked"
+  side_by_side        | "side by side"
+}
+
+// What the page keeps above, below and between its pictures.
+pub const head_mm = 20
+pub const foot_mm = 15
+pub const gap_mm = 5
+
+pub const least_width_mm = 80
+
+// Paper that's large enough for a page. `arrangement` is the one that allows the greatest width.
+pub type Paper {
+  pub readonly size: PaperSize,
+  pub readonly margin: Margin,
+  pub readonly arrangement: Arrangement,
+  pub readonly greatest_width: Millimeters,
+}
+
+// Returns none if the paper is too small.
+pub fn Paper.of(size: PaperSize, margin: Margin) -> Paper? {
+  if margin > size.width / 2 or margin > size.height / 2 { return none }
+
+  (across, down) = (size.width - 2 * margin, size.height - 2 * margin - head_mm - foot_mm)
+  stacked = min(across, (3 * (down - gap_mm)).floor_div(4))
+  side_by_side = min((across - gap_mm).floor_div(2), (3 * down).floor_div(2))
+  greatest_width = max(stacked, side_by_side)
+  if greatest_width < least_width_mm { return none }
+
+  arrangement: Arrangement = if stacked >= side_by_side { :stacked } else { :side_by_side }
+  Paper { size, margin, arrangement, greatest_width }
+}
+
+// The line that follows the printed answers.
+pub fn Paper.summary(self) -> Text {
+  "Paper: {@size.width} x {@size.height} mm, pictures {@arrangement.words}\n"
+}
