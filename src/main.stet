@@ -5,20 +5,27 @@ import time { YearMonth }
 import ./edition { Edition }
 import ./folder
 import ./paint { Inks }
+import ./paper { Margin, Paper, PaperSize, least_width_mm }
 import ./print { Millimeters, Print }
 import ./puzzle { NoRoom, Wanted }
 import ./sheets
 import ./street
 
+const usual_width_mm = 120
+const usual_margin_mm = 10
+
 // Makes a spot-the-difference puzzle of a rainy street, saves it in FOLDER as SVG files, and prints
 // the answers.
 data Options {
   folder: cli.File,
-  month: YearMonth?,         // the month that it's for (default: this one)
-  seed: Int = 0,             // each number gives another street for that month
-  differences: Wanted = 7,   // how many differences there are
-  width: Millimeters = 120,  // how wide each picture is printed, in millimeters
-  black_and_white: Bool,     // draw in black ink only
+  month: YearMonth?,        // the month that it's for (default: this one)
+  seed: Int = 0,            // each number gives another street for that month
+  differences: Wanted = 7,  // how many differences there are
+  width: Millimeters?,      // each picture's width in millimeters (default: 120, or all that fits)
+  black_and_white: Bool,    // draw in black ink only
+  paper: PaperSize?,        // fit the page and the key to A3, A4, A5, letter or, say, 230x196 mm
+  landscape: Bool,          // put the paper's longer side across
+  margin: Margin?,          // the paper's blank border in millimeters (default: 10)
 }
 
 Options is cli.Cli {
@@ -27,7 +34,30 @@ Options is cli.Cli {
   seed as "-s --seed N",
   differences as "-n --differences N",
   width as "-w --width MM",
-  black_and_white as "-b --black-and-white"
+  black_and_white as "-b --black-and-white",
+  paper as "-p --paper SIZE",
+  landscape as "-l --landscape",
+  margin as "--margin MM"
+}
+
+// Fails with the first reason why these options don't go together.
+fn paper_for(options: Options) -> Paper? {
+  if options.paper is none and (options.landscape or options.margin is not none) {
+    fail cli.invalid("umbrella", "--landscape and --margin need --paper")
+  }
+
+  named = try options.paper
+  size = if options.landscape { named.landscape() } else { named }
+  chosen = Paper.of(size, options.margin else usual_margin_mm) else fail cli.invalid(
+    "umbrella",
+    "inside its margins, the paper is too small for pictures {least_width_mm} mm wide",
+  )
+
+  if options.width is some(width) and width > chosen.greatest_width {
+    fail cli.invalid("umbrella", "--width can be at most {chosen.greatest_width} mm on this paper")
+  }
+
+  chosen
 }
 
 fn explain(no_room: NoRoom, print: Print) -> Text {
@@ -37,10 +67,11 @@ fn explain(no_room: NoRoom, print: Print) -> Text {
 
 fn main() -> u8 {
   options = cli.read<Options>("umbrella") catch e { return cli.report(e) }
+  chosen = paper_for(options) catch e { return cli.report(e) }
   month = options.month else time.date(Clock.now()).year_month()
   edition = Edition { month, seed: options.seed }
   inks: Inks = if options.black_and_white { :black_and_white } else { :color }
-  print = Print { width: options.width, inks }
+  print = Print { width: options.width else chosen?.greatest_width else usual_width_mm, inks }
 
   var rng = edition.generator()
   parts = street.assemble(edit rng)
@@ -50,7 +81,7 @@ fn main() -> u8 {
 
   {
     folder.save(options.folder.path(), sheets.all(made, edition))
-    io.write_stdout(sheets.answers(made, edition))
+    io.write_stdout(sheets.answers(made, edition) + (chosen?.summary() else ""))
   } catch e {
     return io.report(3, "umbrella: {e}")
   }

@@ -249,3 +249,127 @@ test "a wrong option exits with 2, and a folder that can't be made with 3" with 
 test "two runs into one folder act as if one ran after the other" with scenarios {
   with_tool(() => check_concurrent("menu -n 1 -s 1", "menu -n 1 -s 2"))
 }
+
+test "a paper sets the pictures' width, and is named after the answers" with scenarios {
+  set_time_limit(120s)
+  with_tool(() => {
+    expect run_command("menu -m 2027-02 --paper A4").stdout == """
+      February 2027, 177 mm, color: 7 differences in the second picture
+      1. The woman's bag is square. (83% shows, 8 mm across)
+      2. The girl's umbrella is missing. (96% shows, 23 mm across)
+      3. The toy boat is bigger. (100% shows, 16 mm across)
+      4. A flower box on the third house is missing. (100% shows, 9 mm across)
+      5. The cafe's door is arched, with no window. (65% shows, 8 mm across)
+      6. The cafe's chimney blows its smoke the other way. (99% shows, 18 mm across)
+      7. A bird flies the other way. (100% shows, 12 mm across)
+      Paper: 210 x 297 mm, pictures stacked
+
+      """
+
+    expect run_command("menu -m 2027-03 -n 20 -b -p Letter --landscape").stdout == """
+      March 2027, 127 mm, black and white: 20 differences in the second picture
+      1. The first house's roof has steps. (96% shows, 23 mm across)
+      2. A bird is smaller. (100% shows, 9 mm across)
+      3. The man's hat is missing. (100% shows, 6 mm across)
+      4. The dog faces the other way. (100% shows, 10 mm across)
+      5. The girl's umbrella is missing. (86% shows, 17 mm across)
+      6. A window of the cafe is one arched pane. (100% shows, 6 mm across)
+      7. A cloud is smaller. (100% shows, 16 mm across)
+      8. The grandma's umbrella has a pointed top. (100% shows, 11 mm across)
+      9. The duck is smaller. (100% shows, 9 mm across)
+      10. The grandma's bag is bigger. (98% shows, 5 mm across)
+      11. A window of the third house has four panes. (100% shows, 6 mm across)
+      12. A bird is bigger. (100% shows, 12 mm across)
+      13. The toddler's hat is missing. (100% shows, 7 mm across)
+      14. A flower box on the fourth house is missing. (100% shows, 6 mm across)
+      15. A flower box on the fourth house is missing. (91% shows, 6 mm across)
+      16. The fourth house's door is arched, with no window. (81% shows, 6 mm across)
+      17. The fourth house's chimney blows its smoke the other way. (100% shows, 13 mm across)
+      18. The toy boat is missing. (100% shows, 8 mm across)
+      19. The grandpa's scarf is missing. (67% shows, 10 mm across)
+      20. The cat is turned around. (100% shows, 9 mm across)
+      Paper: 279 x 216 mm, pictures side by side
+
+      """
+
+    expect run_command("menu -m 2027-02 -p a5 --margin 5 -w 120").stdout == """
+      February 2027, 120 mm, color: 7 differences in the second picture
+      1. The woman's bag is square. (83% shows, 5 mm across)
+      2. The girl's umbrella is missing. (96% shows, 16 mm across)
+      3. The toy boat is bigger. (100% shows, 11 mm across)
+      4. A flower box on the third house is missing. (100% shows, 6 mm across)
+      5. The cafe's door is arched, with no window. (65% shows, 5 mm across)
+      6. The cafe's chimney blows its smoke the other way. (99% shows, 12 mm across)
+      7. A bird flies the other way. (100% shows, 8 mm across)
+      Paper: 148 x 210 mm, pictures stacked
+
+      """
+
+    expect run_command("menu -m 2027-04 -s 12 -n 3 -p 230x196").stdout == """
+      April 2027, seed 12, 102 mm, color: 3 differences in the second picture
+      1. The boy's hat is a rain hat. (100% shows, 7 mm across)
+      2. The grandma's umbrella is bigger. (100% shows, 12 mm across)
+      3. A bird is missing. (100% shows, 7 mm across)
+      Paper: 230 x 196 mm, pictures stacked
+
+      """
+
+    expect run_command(
+      "menu -m 2027-09 -s -9223372036854775808 -n 10 -p 89x165 -l --margin 0"
+    ).stdout == """
+      September 2027, seed -9223372036854775808, 80 mm, color: 10 differences in the second picture
+      1. The first house's roof has steps. (99% shows, 18 mm across)
+      2. The duck is bigger. (100% shows, 8 mm across)
+      3. The toddler's umbrella leans the other way. (97% shows, 10 mm across)
+      4. The cafe's roof is pointed. (97% shows, 16 mm across)
+      5. The woman's bag is bigger. (100% shows, 4 mm across)
+      6. The frog is missing. (100% shows, 5 mm across)
+      7. The boy's umbrella leans the other way. (93% shows, 10 mm across)
+      8. The man's bag is bigger. (100% shows, 4 mm across)
+      9. A bird is missing. (100% shows, 5 mm across)
+      10. The cat is missing. (100% shows, 5 mm across)
+      Paper: 165 x 89 mm, pictures side by side
+
+      """
+  })
+}
+
+test "on paper, the puzzle and the refusal are those of the same width without it" with scenarios {
+  set_time_limit(120s)
+  with_tool(() => {
+    for (options, width) in [("-p A5", 112), ("-p A5 -w 112", 112), ("-p A3 -l -w 60", 60)] {
+      fitted = run_command("a -n 2 {options}").stdout.lines()
+      expect fitted.size == 4 and fitted[..3] == run_command("b -n 2 -w {width}").stdout.lines()
+      expect saved("a/first.svg") == saved("b/first.svg")
+      expect saved("a/second.svg") == saved("b/second.svg")
+    }
+
+    refused = run_command("c -p A4 -w 2")
+    expect refused.exit_code == 1 and refused == run_command("c -w 2")
+  })
+}
+
+test "the first fault in the paper's options is reported, and the folder is left alone"
+    with scenarios {
+  with_tool(() => {
+    expect run_command("menu -n 1").exit_code == 0
+    kept = saved("menu/key.svg")
+    for (options, reason) in [
+      ("-p A6", "--paper must be A3, A4, A5, letter, or"),
+      ("-p 2001x300 -w 5000", "--paper must be"),
+      ("-p 50x50 --margin 1.5", "--margin has to be an integer"),
+      ("--margin -1 -l", "--margin must be at least 0"),
+      ("--margin 10", "need --paper"),
+      ("-l", "need --paper"),
+      ("-p 99x210 -w 70", "too small"),
+      ("-p 99x210 -w 500", "too small"),
+      ("-p A3 --margin 9223372036854775807", "too small"),
+      ("-p A5 -w 113", "at most 112 mm"),
+      ("-p A4 -l -w 137", "at most 136 mm"),
+    ] {
+      run = run_command("menu {options}")
+      expect run.exit_code == 2 and run.stdout == "" and run.stderr.contains(reason)
+      expect saved("menu/key.svg") == kept
+    }
+  })
+}
