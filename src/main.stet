@@ -3,6 +3,7 @@ import io
 import system
 import time { YearMonth }
 import ./edition { Edition }
+import ./fitted
 import ./folder
 import ./paint { Inks }
 import ./paper { Margin, Paper, PaperSize, least_width_mm }
@@ -79,9 +80,14 @@ fn main() -> u8 {
     return io.report(1, "umbrella: {system.unquoted_line(explain(no_room, print))}")
   }
 
+  (files, last_line) = match chosen {
+    some(named) => (fitted.all(made, edition, named), named.summary())
+    none => (sheets.all(made, edition), "")
+  }
+
   {
-    folder.save(options.folder.path(), sheets.all(made, edition))
-    io.write_stdout(sheets.answers(made, edition) + (chosen?.summary() else ""))
+    folder.save(options.folder.path(), files)
+    io.write_stdout(sheets.answers(made, edition) + last_line)
   } catch e {
     return io.report(3, "umbrella: {e}")
   }

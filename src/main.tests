@@ -373,3 +373,10 @@ test "the first fault in the paper's options is reported, and the folder is left
     }
   })
 }
+
+test "the page is the size of the paper" with scenarios {
+  with_tool(() => {
+    expect run_command("menu -n 1 -p letter -l").exit_code == 0
+    expect saved("menu/page.svg").contains(`width="279mm" height="216mm"`)
+  })
+}

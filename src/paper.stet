@@ -1,5 +1,6 @@
 // The paper that the sheets are printed on, and how wide the page's pictures can be on it.
 import ./print { Millimeters }
+import ./rect { Rect, per_mm }
 
 pub type Side = Int where 1 <= it <= 2000
 pub type Margin = Int where it >= 0
@@ -40,6 +41,22 @@ pub table Arrangement | words: Str {
   side_by_side        | "side by side"
 }
 
+// The width and height of two things of one size, with a gap between them.
+pub fn Arrangement.span(self, width: Int, height: Int, gap: Int) -> (Int, Int) {
+  match self {
+    :stacked => (width, 2 * height + gap)
+    :side_by_side => (2 * width + gap, height)
+  }
+}
+
+// Where the second goes.
+pub fn Arrangement.after(self, first: Rect, gap: Int) -> Rect {
+  match self {
+    :stacked => Rect { ..first, top: first.bottom() + gap }
+    :side_by_side => Rect { ..first, left: first.right() + gap }
+  }
+}
+
 // What the page keeps above, below and between its pictures.
 pub const head_mm = 20
 pub const foot_mm = 15
@@ -67,6 +84,16 @@ pub fn Paper.of(size: PaperSize, margin: Margin) -> Paper? {
 
   arrangement: Arrangement = if stacked >= side_by_side { :stacked } else { :side_by_side }
   Paper { size, margin, arrangement, greatest_width }
+}
+
+// All that's inside the margins.
+pub fn Paper.room(self) -> Rect {
+  Rect {
+    left: per_mm * @margin,
+    top: per_mm * @margin,
+    width: per_mm * (@size.width - 2 * @margin),
+    height: per_mm * (@size.height - 2 * @margin),
+  }
 }
 
 // The line that follows the printed answers.

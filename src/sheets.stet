@@ -2,6 +2,7 @@
 import markup
 import ./edition { Edition }
 import ./key
+import ./paint { Inks }
 import ./puzzle { Puzzle }
 import ./ring { Ring }
 import ./shape { picture_height, picture_width }
@@ -15,37 +16,54 @@ const sheet_width = picture_width + 2 * margin
 const first_top = 190
 const key_second_top = first_top + picture_height + 2 * margin
 
-// The two pictures have one title, so that they differ in nothing but their shapes.
+pub const page_title = "Spot the Changed Umbrella"
+
 pub fn all(puzzle: Puzzle, edition: Edition) -> List<Sheet> {
+  picture_files(puzzle, edition) + [
+    Sheet { file_name: "page.svg", contents: puzzle_page(puzzle, edition) },
+    Sheet { file_name: "key.svg", contents: key_page(puzzle, edition) },
+  ]
+}
+
+// The two pictures have one title, so that they differ in nothing but their shapes.
+pub fn picture_files(puzzle: Puzzle, edition: Edition) -> List<Sheet> {
   title = "A rainy street, {edition.label(puzzle.print)}"
   first = svg.picture_file(title, puzzle.first_picture(), puzzle.print)
   second = svg.picture_file(title, puzzle.second_picture(), puzzle.print)
   [
     Sheet { file_name: "first.svg", contents: first },
     Sheet { file_name: "second.svg", contents: second },
-    Sheet { file_name: "page.svg", contents: puzzle_page(puzzle, edition) },
-    Sheet { file_name: "key.svg", contents: key_page(puzzle, edition) },
   ]
 }
 
 // Both pictures, over a row of raindrops for the child to mark off.
 fn puzzle_page(puzzle: Puzzle, edition: Edition) -> Text {
   second_top = first_top + picture_height + 40
-  count = puzzle.differences.size
   drops_y = second_top + picture_height + 30
-  spacing = min(80, picture_width / count)
-  radius = min(17, (spacing - 6) / 2)  // In a crowded row, the drops are narrower.
   var body = pictures(puzzle, second_top)
+  body.push(raindrops(puzzle, sheet_width / 2, drops_y, picture_width))
+  body.push(centered(edition.label(puzzle.print), drops_y + 100, 28))
+  sheet(puzzle, page_title, question(puzzle), body, drops_y + 130)
+}
+
+pub fn question(puzzle: Puzzle) -> Text {
+  "Can you find {count_of_differences(puzzle)}? Fill in a raindrop for each!"
+}
+
+// A row that's no longer than `length`. A drop reaches from 2 units above `tips_y` to 54 below.
+pub fn raindrops(puzzle: Puzzle, middle: Int, tips_y: Int, length: Int) -> Html {
+  count = puzzle.differences.size
+  spacing = min(80, length / count)
+  radius = min(17, (spacing - 6) / 2)  // In a crowded row, the drops are narrower.
+  var drops = List<Html>()
   for at in 0..count {
-    x = sheet_width / 2 + spacing * (2 * at + 1 - count) / 2
-    body.push(
-      "<path d='M{x},{drops_y} l{2 - radius},27 a{radius},{radius} 0 1 0 {2 * (radius - 2)},0 z' fill='none' stroke='{puzzle.print.inks.printed(:rain).hex()}' stroke-width='4' stroke-linejoin='round'/>\n"
+    x = middle + spacing * (2 * at + 1 - count) / 2
+    drops.push(
+      "<path d='M{x},{tips_y} l{2 - radius},27 a{radius},{radius} 0 1 0 {2 * (radius - 2)},0 z' fill='none' stroke='{puzzle.print.inks.printed(:rain).hex()}' stroke-width='4' stroke-linejoin='round'/>\n"
     )
   }
 
-  body.push(centered(edition.label(puzzle.print), drops_y + 100, 28))
-  question = "Can you find {count_of_differences(puzzle)}? Fill in a raindrop for each!"
-  sheet(puzzle, "Spot the Changed Umbrella", question, body, drops_y + 130)
+  "{drops}"
 }
 
 // Both pictures with their rings, since a missing thing can only be seen in the first.
@@ -115,13 +133,20 @@ fn centered(words: Str, y: Int, usual_size: Int) -> Html {
 }
 
 fn sheet(puzzle: Puzzle, title: Str, subtitle: Str, body: [Html], height: Int) -> Text {
-  ink = puzzle.print.inks.printed(:ink).hex()
-  svg.document(title, sheet_width, height, puzzle.print, """
-    <g font-family="Trebuchet MS, Arial, sans-serif" fill="{ink}">
+  contents = lettered(puzzle.print.inks, """
     <g font-weight="bold">{centered(title, 84, 64)}</g>
-    {centered(subtitle, 140, 36)}{body}</g>
-
+    {centered(subtitle, 140, 36)}{body}
     """)
+  svg.document(title, sheet_width, height, puzzle.print.unit_mm(), contents)
+}
+
+// Gives the words in `body` their font and their ink.
+pub fn lettered(inks: Inks, body: Html) -> Html {
+  """
+    <g font-family="Trebuchet MS, Arial, sans-serif" fill="{inks.printed(:ink).hex()}">
+    {body}</g>
+
+    """
 }
 
 fn count_of_differences(puzzle: Puzzle) -> Text {
@@ -130,12 +155,11 @@ fn count_of_differences(puzzle: Puzzle) -> Text {
 
 // Lists the differences, with how much of each shows on paper.
 pub fn answers(puzzle: Puzzle, edition: Edition) -> Text {
-  unit_mm = F64(puzzle.print.width) / F64(picture_width)
   var text = "{edition.label(puzzle.print)}: {count_of_differences(puzzle)} in the second picture\n"
   for at, difference in puzzle.differences {
     seen = difference.seen
     percent = 100 * seen.shown / seen.whole
-    span = (F64(seen.span) * unit_mm).to_fixed(0)
+    span = (F64(seen.span) * puzzle.print.unit_mm()).to_fixed(0)
     text.add("{at + 1}. {difference.sentence} ({percent}% shows, {span} mm across)\n")
   }
 

@@ -33,10 +33,8 @@ pub fn picture(shapes: [Shape], inks: Inks, x: Int, y: Int) -> Html {
     """
 }
 
-// A whole file, whose size in picture units is `width` by `height`. It's scaled so that a picture
-// in it prints at the width that was asked for.
-pub fn document(title: Str, width: Int, height: Int, print: Print, body: Html) -> Text {
-  in_mm = F64(print.width) / F64(picture_width)
+// A whole file, which is `width` by `height` units that each print as `in_mm` millimeters.
+pub fn document(title: Str, width: Int, height: Int, in_mm: F64, body: Html) -> Text {
   (paper_width, paper_height) =
     ((F64(width) * in_mm).round_to(3), (F64(height) * in_mm).round_to(3))
   file: Html = """
@@ -50,5 +48,5 @@ pub fn document(title: Str, width: Int, height: Int, print: Print, body: Html) -
 }
 
 pub fn picture_file(title: Str, shapes: [Shape], print: Print) -> Text {
-  document(title, picture_width, picture_height, print, picture(shapes, print.inks, 0, 0))
+  document(title, picture_width, picture_height, print.unit_mm(), picture(shapes, print.inks, 0, 0))
 }

@@ -1,0 +1,104 @@
+// Reads a sheet's file back, as it would print. Lengths are in millimeters.
+
+pub type Kind = words | picture | raindrop
+
+// Something that's printed, with the box around it. `size` is that of its type, if it has any.
+pub data Mark { kind: Kind, left: F64, top: F64, right: F64, bottom: F64, text: Text, size: F64 }
+
+pub data Printout { width: F64, height: F64, marks: List<Mark> }
+
+// Rounding may put a number out by this much.
+pub const hair = 0.000001
+
+fn between(text: Str, start: Str, end: Str) -> Text {
+  "{(text.cut_text(start).1 else panic("there's no {start} in {text}")).cut_text(end).0}"
+}
+
+fn number(text: Str, start: Str, end: Str) -> F64 {
+  between(text, start, end).to_float() else panic("a number follows {start} in {text}")
+}
+
+fn attribute(tag: Str, name: Str) -> F64 { number(tag, " {name}='", "'") }
+
+// Where a group's origin prints, and how long its unit is.
+data Frame { x: F64, y: F64, unit: F64 }
+
+fn Frame.mark(self, kind: Kind, x: F64, y: F64, width: F64, height: F64) -> Mark {
+  (left, top) = (@x + x * @unit, @y + y * @unit)
+  (right, bottom) = (left + width * @unit, top + height * @unit)
+  Mark { kind, left, top, right, bottom, text: "", size: 0 }
+}
+
+// Words are measured as on a typewriter. test/browser.py measures them in real fonts.
+fn Frame.read(self, tag: Str) -> Mark? {
+  if tag.starts_with("<text ") {
+    (text, size) = (between(tag, ">", "<").replace("&#39;", "'"), attribute(tag, "font-size"))
+    width = 0.6 * size * F64(text.size)
+    x = attribute(tag, "x") - if tag.contains("'middle'") { width / 2.0 } else { 0.0 }
+    box = @mark(:words, x, attribute(tag, "y") - 0.95 * size, width, 1.2 * size)
+    Mark { ..box, text, size: size * @unit }
+  } else if tag.starts_with("<svg x=") {
+    (x, y) = (attribute(tag, "x"), attribute(tag, "y"))
+    @mark(:picture, x, y, attribute(tag, "width"), attribute(tag, "height"))
+  } else if tag.starts_with("<path ") {
+    (x, y, radius) = (number(tag, "'M", ","), number(tag, ",", " "), number(tag, " a", ","))
+    bottom = 27.0 + (4.0 * radius - 4.0).sqrt() + radius
+    @mark(:raindrop, x - radius - 2.0, y - 2.0, 2.0 * radius + 4.0, bottom + 4.0)
+  } else {
+    none
+  }
+}
+
+// A picture's text is the points of its polygons.
+pub fn read(file: Str) -> Printout {
+  tags = file.replace(`"`, "'").lines().map(line => "{line}")
+  root = tags.first_where(tag => tag.starts_with("<svg xmlns")) else panic("it's an SVG file")
+  (width, height) = (number(root, "width='", "mm"), number(root, "height='", "mm"))
+  var frames: List<Frame> = [Frame { x: 0, y: 0, unit: width / number(root, "'0 0 ", " ") }]
+  var marks = List<Mark>()
+  for tag in tags {
+    frame = frames[frames.size - 1]
+    if tag.starts_with("<g transform=") {
+      shift = between(tag, "translate", "scale")
+      frames.push(Frame {
+        x: frame.x + frame.unit * number(shift, "(", " "),
+        y: frame.y + frame.unit * number(shift, " ", ")"),
+        unit: frame.unit * number(tag, "scale(", ")"),
+      })
+    } else if tag.starts_with("<g ") {
+      frames.push(frame)
+    } else if tag == "</g>" {
+      _ = frames.pop()
+    } else if tag.starts_with("<polygon ") {
+      marks[marks.size - 1].text.add(between(tag, "points='", "'") + ";")
+    } else if frame.read(tag) is some(mark) {
+      marks.push(mark)
+    }
+  }
+
+  Printout { width, height, marks }
+}
+
+pub fn Printout.all(self, kind: Kind) -> List<Mark> { @marks.filter(each => each.kind == kind) }
+
+pub fn Printout.words(self) -> Text { @all(:words).map(each => each.text).join(" ") }
+
+pub fn Mark.overlaps(self, other: Mark) -> Bool {
+  min(@right, other.right) - max(@left, other.left) > hair
+    and min(@bottom, other.bottom) - max(@top, other.top) > hair
+}
+
+// What reaches into the margins, is set too small or runs into something that it mustn't.
+pub fn Printout.faults(self, margin: Int) -> List<Mark> {
+  edge = F64(margin) - hair
+  var faults = List<Mark>()
+  for at, mark in @marks {
+    is_inside =
+      min(mark.left, mark.top) >= edge and min(@width - mark.right, @height - mark.bottom) >= edge
+    is_legible = mark.text == "" or mark.kind == :picture or mark.size >= 2.5 - hair
+    is_clear = not @marks[..at].any(other => other.overlaps(mark))
+    if not (is_inside and is_legible and is_clear) { faults.push(mark) }
+  }
+
+  faults
+}
