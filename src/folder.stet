@@ -7,6 +7,7 @@ import ./sheets { Sheet }
 pub fn save(folder: Path, files: [Sheet]) {
   io.make_folders(folder)
   _lock = io.lock("{folder}/")
+  io.remove("{folder}/{sheets.continued_name}")  // The old puzzle may have it, and the new one not.
   for file in files { io.remove("{folder}/{file.file_name}") }
   for file in files { io.save("{folder}/{file.file_name}", file.contents) }
 }

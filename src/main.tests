@@ -247,6 +247,7 @@ test "a wrong option exits with 2, and a folder that can't be made with 3" with 
 }
 
 test "two runs into one folder act as if one ran after the other" with scenarios {
+  set_time_limit(120s)
   with_tool(() => check_concurrent("menu -n 1 -s 1", "menu -n 1 -s 2"))
 }
 

@@ -16,6 +16,9 @@ const sheet_width = picture_width + 2 * margin
 const first_top = 190
 const key_second_top = first_top + picture_height + 2 * margin
 
+// Only some keys have this sheet.
+pub const continued_name = "key-continued.svg"
+
 pub const page_title = "Spot the Changed Umbrella"
 
 pub fn all(puzzle: Puzzle, edition: Edition) -> List<Sheet> {
