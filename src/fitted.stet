@@ -1,24 +1,23 @@
-// A puzzle's files, with the page drawn on paper that was named.
+// A puzzle's files, with the page and the key drawn on paper that was named.
 import markup
 import ./edition { Edition }
-import ./lettering { Block, FontSize, Weight }
+import ./key
+import ./key_layout
+import ./lettering { Block, FontSize, Weight, least_size, line_height }
+import ./listing { Listing }
 import ./page_layout
 import ./paint { Inks }
 import ./paper { Paper }
 import ./puzzle { Puzzle }
 import ./rect { Rect, per_mm }
-import ./shape { picture_width }
+import ./shape { Shape, picture_width }
 import ./sheets { Sheet }
 import ./svg
 
 pub fn all(puzzle: Puzzle, edition: Edition, on: Paper) -> List<Sheet> {
-  sheets.all(puzzle, edition).map(each => {
-    if each.file_name == "page.svg" {
-      Sheet { ..each, contents: page(puzzle, edition, on) }
-    } else {
-      each
-    }
-  })
+  sheets.picture_files(puzzle, edition)
+    + [Sheet { file_name: "page.svg", contents: page(puzzle, edition, on) }]
+    + key_sheets(puzzle, edition, on)
 }
 
 fn page(puzzle: Puzzle, edition: Edition, on: Paper) -> Text {
@@ -43,6 +42,71 @@ fn page(puzzle: Puzzle, edition: Edition, on: Paper) -> Text {
     placed(foot.middle(), foot.top, F64(mm) / 10.0, drops),
     label.drawn(:middle, foot.middle(), label_top),
   ])
+}
+
+fn key_sheets(puzzle: Puzzle, edition: Edition, on: Paper) -> List<Sheet> {
+  inks = puzzle.print.inks
+  (heading, body) = key_heading(sheets.key_subtitle(puzzle, edition), on.room())
+  layout = key_layout.arrange(body, puzzle.differences.map(each => each.sentence))
+    else panic("two sheets hold more sentences than a page of their size has differences")
+  marks = key.marks(puzzle.differences.map(each => each.seen.ring), inks)
+  first: List<Html> = [
+    heading,
+    ringed(layout.first, puzzle.first_picture(), marks, inks),
+    ringed(layout.second, puzzle.second_picture(), marks, inks),
+    listed(layout.listed, inks),
+  ]
+  rest = layout.continued
+    else return [Sheet { file_name: "key.svg", contents: sheet(sheets.key_title, on, inks, first) }]
+
+  last_line = line_height(least_size)
+  notice = set(
+    "This key is continued on the next sheet.",
+    least_size,
+    :normal,
+    body.width,
+    last_line,
+  ).drawn(:middle, body.middle(), body.bottom() - last_line)
+  [
+    Sheet { file_name: "key.svg", contents: sheet(sheets.key_title, on, inks, first + [notice]) },
+    Sheet {
+      file_name: sheets.continued_name,
+      contents: sheet(sheets.key_title, on, inks, [heading, listed(rest, inks)]),
+    },
+  ]
+}
+
+// Also returns the room that's left under it.
+fn key_heading(words: Str, room: Rect) -> (Html, Rect) {
+  title = set(sheets.key_title, 6 * per_mm, :bold, room.width, 8 * per_mm)
+  subtitle = set(words, 7 * per_mm / 2, :normal, room.width, 7 * per_mm)
+  upper = title.drawn(:middle, room.middle(), room.top)
+  lower = subtitle.drawn(:middle, room.middle(), room.top + title.height())
+  height = title.height() + subtitle.height() + per_mm
+  ("{upper}{lower}", Rect { ..room, top: room.top + height, height: room.height - height })
+}
+
+// `place` includes a border around the picture, for the rings and numbers that stick out of it.
+fn ringed(place: Rect, shapes: [Shape], marks: Html, inks: Inks) -> Html {
+  scale = F64(place.width) / F64(picture_width + 2 * sheets.margin)
+  marked: Html = "{svg.picture(shapes, inks, 0, 0)}{marks}"
+  placed(place.left, place.top, scale, placed(sheets.margin, sheets.margin, 1, marked))
+}
+
+fn listed(list: Listing, inks: Inks) -> Html {
+  var drawn: List<Html> = [list.intro.drawn(:start, list.area.left, list.area.top)]
+  for entry in list.entries {
+    (place, size) = (entry.place, entry.sentence.size)
+    scale = F64(size) / F64(key.number_size)
+    center = F64(listing.badge_width(size)) / 2.0 / scale
+    drawn.push(
+      placed(place.left, place.top, scale, key.badge(entry.number, (center, center), inks))
+    )
+    top = place.top + (place.height - entry.sentence.height()) / 2
+    drawn.push(entry.sentence.drawn(:start, place.left + listing.indent(size), top))
+  }
+
+  "{drawn}"
 }
 
 fn set(words: Str, largest: FontSize, weight: Weight, width: Int, height: Int) -> Block {

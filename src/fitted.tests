@@ -10,15 +10,15 @@ import ./shape { flat, rectangle }
 const may = Edition { month: YearMonth { year: 2027, month: 5 }, seed: 0 }
 const longest = Edition { month: YearMonth { year: 2027, month: 9 }, seed: Int.min_value() }
 
-// Up to 48 differences, which can be seen at any width from 70 mm.
-fn hats(count: Int, width: Millimeters, inks: Inks = :color) -> Puzzle {
-  street = List.filled_by(count, at => {
+// Up to 48 differences, which can be seen at any width from 70 mm. Rings stick out on every side.
+fn hats(count: Int, width: Millimeters, inks: Inks = :color, name: Str = "Hat") -> Puzzle {
+  blocks = List.filled_by(count, at => {
     (x, y) = (F64(10 + 155 * (at % 8)), F64(10 + 146 * (at / 8)))
-    Part("hat", "Hat {at}", [flat(:navy, rectangle(x, y, x + 90.0, y + 40.0))]).removable()
+    Part("hat", "{name} {at}", [flat(:navy, rectangle(x, y, x + 90.0, y + 40.0))]).removable()
   })
 
   var rng = random.new(0)
-  puzzle.make(street, count, Print { width, inks }, edit rng)
+  puzzle.make(blocks, count, Print { width, inks }, edit rng)
 }
 
 fn paper_of(size: Str, margin: Margin = 10) -> Paper {
@@ -85,4 +85,82 @@ test "on any paper, the page is whole, and has the puzzle's pictures at their wi
     expect (picture.right - picture.left - F64(width)).abs() < hair
     expect (picture.bottom - picture.top - F64(width) / 1.5).abs() < hair
   }
+}
+
+// What's read on a sheet of the key, with the numbers that stand beside the sentences.
+fn reading(printed: Printout) -> Text {
+  List
+    .filled_by(printed.marks.size, at => at)
+    .filter(at => printed.start_of_picture(at) is none)
+    .map(at => printed.marks[at].text)
+    .join(" ")
+}
+
+// Checks all that a key has to be, and returns how many sheets it has.
+fn check_key(made: Puzzle, edition: Edition, on: Paper) -> Int {
+  files = key_sheets(made, edition, on)
+  names: List<Text> = ["key.svg", "key-continued.svg"]
+  expect files.map(each => each.file_name) == names[..files.size]
+
+  printed = files.map(each => printout.read(each.contents))
+  count = made.differences.size.with_noun("difference", "differences")
+  heading = "Answers {edition.label(made.print)}: {count} In the second picture:"
+  var named = ""
+  for at, each in printed {
+    expect (each.width, each.height) == (F64(on.size.width), F64(on.size.height))
+    expect each.faults(on.margin) == []
+    ending = if at + 1 < printed.size { " This key is continued on the next sheet." } else { "" }
+    words = reading(each)
+    expect words.starts_with(heading) and words.ends_with(ending) and words.size > heading.size
+    named.add(words[heading.size..words.size - ending.size])
+  }
+
+  var expected = ""
+  for at, difference in made.differences { expected.add(" {at + 1} {difference.sentence}") }
+  expect named == expected
+
+  alone = sheets.picture_files(made, edition).flat_map(each => printout.read(each.contents).marks)
+  expect printed[0].all(:picture).map(each => each.text) == alone.map(each => each.text)
+  for at, mark in printed[0].marks {
+    if mark.kind == :picture { check_rings(mark, printed[0].marks[at + 1..], made) }
+  }
+
+  files.size
+}
+
+// Each ring is two circles, and their numbers come after them all.
+fn check_rings(picture: Mark, after: [Mark], made: Puzzle) {
+  expect picture.right - picture.left >= 70.0 - hair
+  unit = (picture.right - picture.left) / 1200.0
+  for at, difference in made.differences {
+    (drawn, own) = (after[2 * at + 1], difference.seen.ring)
+    expect (drawn.left - picture.left - unit * F64(own.center.x - own.radius - 7)).abs() < hair
+    expect (drawn.bottom - picture.top - unit * F64(own.center.y + own.radius + 7)).abs() < hair
+    expect after[2 * made.differences.size + at].text == "{at + 1}"
+  }
+}
+
+test "a key with rings over every edge of its pictures stays inside the margins" {
+  on = paper_of(each("A4", "297x210", "2000x2000"), each(0, 10))
+  expect check_key(hats(48, 120), may, on) == 1
+}
+
+test "on the smallest papers, a long key goes on to a second sheet" {
+  on = paper_of(each("80x147", "165x89"), 0)
+  expect check_key(hats(1, 80), longest, on) == 1
+  expect check_key(hats(20, 80, :black_and_white, "The second house's hat number"), longest, on)
+    == 2
+}
+
+test "on any paper, the key is whole, and names every difference once" (
+  seed: Int,
+  edition: Edition,
+  inks: Inks,
+) {
+  set_time_limit(120s)
+  var rng = random.new(seed)
+  on = some_paper(edit rng)
+  count = rng.between(1, min(48, on.greatest_width / 4))
+  name = if rng.chance(0.5) { "Hat" } else { "The second house's chimney's hat number" }
+  _ = check_key(hats(count, on.greatest_width, inks, name), edition, on)
 }

@@ -8,6 +8,7 @@ import ./shape { Point, picture_height, picture_width }
 
 const badge_radius = 22.0
 const badge_edge = 3.0
+pub const number_size = 28
 
 // The rings, with their numbers. Each is lined with white, so that it stands out from the street.
 pub fn marks(rings: [Ring], inks: Inks) -> Html {
@@ -33,7 +34,7 @@ pub fn badge(number: Int, spot: Point, inks: Inks) -> Html {
   (x, y) = spot
   """
     <circle cx="{x}" cy="{y}" r="{badge_radius}" fill="{accent(inks)}" stroke="#ffffff" stroke-width="{badge_edge}"/>
-    <text x="{x}" y="{y + 10.0}" font-size="28" font-weight="bold" text-anchor="middle" fill="#ffffff">{number}</text>
+    <text x="{x}" y="{y + 10.0}" font-size="{number_size}" font-weight="bold" text-anchor="middle" fill="#ffffff">{number}</text>
 
     """
 }

@@ -1,4 +1,5 @@
 // Sets the key's numbered sentences in columns.
+import ./key
 import ./lettering { Block, FontSize, least_size, line_height }
 import ./rect { Rect, per_mm }
 
@@ -14,8 +15,8 @@ pub data Entry { number: Int, place: Rect, sentence: Block }
 // `intro` goes at the top left of `area`, over the entries.
 pub data Listing { area: Rect, intro: Block, entries: List<Entry> }
 
-// A badge is this wide when its number is as large as the words.
-pub fn badge_width(size: FontSize) -> Int { (47 * size).ceil_div(28) }
+// A badge is 47 wide on a picture. Here it's scaled so that its number is as large as the words.
+pub fn badge_width(size: FontSize) -> Int { (47 * size).ceil_div(key.number_size) }
 
 pub fn indent(size: FontSize) -> Int { badge_width(size) + size / 3 }
 

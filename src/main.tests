@@ -381,3 +381,21 @@ test "the page is the size of the paper" with scenarios {
     expect saved("menu/page.svg").contains(`width="279mm" height="216mm"`)
   })
 }
+
+test "a continued key's extra sheet goes with the next save, on paper or not" with scenarios {
+  set_time_limit(120s)
+  options = each("", "-p A4")
+  with_tool(() => {
+    expect run_command("menu -n 10 -p 80x147 --margin 0").exit_code == 0
+    expect saved("menu/key.svg").contains("continued")
+    expect saved("menu/key-continued.svg").contains(">10</text>")
+
+    expect run_command("menu -p A4 -w 2").exit_code == 1
+    expect run_command("menu -p A4 -w 200").exit_code == 2
+    expect read_file("menu/key-continued.svg") is not none
+
+    expect run_command("menu -n 1 {options}").exit_code == 0
+    expect read_file("menu/key-continued.svg") is none
+    expect not saved("menu/key.svg").contains("continued")
+  })
+}

@@ -1,6 +1,6 @@
 // Reads a sheet's file back, as it would print. Lengths are in millimeters.
 
-pub type Kind = words | picture | raindrop
+pub type Kind = words | picture | raindrop | ring | badge
 
 // Something that's printed, with the box around it. `size` is that of its type, if it has any.
 pub data Mark { kind: Kind, left: F64, top: F64, right: F64, bottom: F64, text: Text, size: F64 }
@@ -44,12 +44,16 @@ fn Frame.read(self, tag: Str) -> Mark? {
     (x, y, radius) = (number(tag, "'M", ","), number(tag, ",", " "), number(tag, " a", ","))
     bottom = 27.0 + (4.0 * radius - 4.0).sqrt() + radius
     @mark(:raindrop, x - radius - 2.0, y - 2.0, 2.0 * radius + 4.0, bottom + 4.0)
+  } else if tag.starts_with("<circle ") {
+    reach = attribute(tag, "r") + attribute(tag, "stroke-width") / 2.0
+    (x, y) = (attribute(tag, "cx") - reach, attribute(tag, "cy") - reach)
+    @mark(if tag.contains("fill='none'") { :ring } else { :badge }, x, y, 2.0 * reach, 2.0 * reach)
   } else {
     none
   }
 }
 
-// A picture's text is the points of its polygons.
+// A picture's text is the points of its polygons, and a badge's is its number.
 pub fn read(file: Str) -> Printout {
   tags = file.replace(`"`, "'").lines().map(line => "{line}")
   root = tags.first_where(tag => tag.starts_with("<svg xmlns")) else panic("it's an SVG file")
@@ -72,7 +76,12 @@ pub fn read(file: Str) -> Printout {
     } else if tag.starts_with("<polygon ") {
       marks[marks.size - 1].text.add(between(tag, "points='", "'") + ";")
     } else if frame.read(tag) is some(mark) {
-      marks.push(mark)
+      if tag.starts_with("<text ") and tag.contains("fill='#ffffff'") {
+        edit badge = marks[marks.size - 1]
+        badge = Mark { ..badge, text: mark.text, size: mark.size }
+      } else {
+        marks.push(mark)
+      }
     }
   }
 
@@ -88,15 +97,23 @@ pub fn Mark.overlaps(self, other: Mark) -> Bool {
     and min(@bottom, other.bottom) - max(@top, other.top) > hair
 }
 
+// The position of the picture that this mark is, or is drawn on. A sentence's badge follows words.
+pub fn Printout.start_of_picture(self, at: Int) -> Int? {
+  start = try @marks[..at + 1].find_last_where(each => each.kind is not (:ring | :badge))
+  if @marks[start].kind == :picture { start } else { none }
+}
+
 // What reaches into the margins, is set too small or runs into something that it mustn't.
 pub fn Printout.faults(self, margin: Int) -> List<Mark> {
   edge = F64(margin) - hair
   var faults = List<Mark>()
   for at, mark in @marks {
+    // The marks of one picture may lie over it and each other. src/key.tests checks those.
+    start = @start_of_picture(at)
     is_inside =
       min(mark.left, mark.top) >= edge and min(@width - mark.right, @height - mark.bottom) >= edge
-    is_legible = mark.text == "" or mark.kind == :picture or mark.size >= 2.5 - hair
-    is_clear = not @marks[..at].any(other => other.overlaps(mark))
+    is_legible = start is not none or mark.kind == :raindrop or mark.size >= 2.5 - hair
+    is_clear = not @marks[..start else at].any(other => other.overlaps(mark))
     if not (is_inside and is_legible and is_clear) { faults.push(mark) }
   }
 

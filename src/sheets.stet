@@ -11,7 +11,7 @@ import ./svg
 pub data Sheet { file_name: Text, contents: Text }
 
 // The page and the key are laid out in picture units. A margin has room for a ring's overhang.
-const margin = 50
+pub const margin = 50
 const sheet_width = picture_width + 2 * margin
 const first_top = 190
 const key_second_top = first_top + picture_height + 2 * margin
@@ -20,6 +20,7 @@ const key_second_top = first_top + picture_height + 2 * margin
 pub const continued_name = "key-continued.svg"
 
 pub const page_title = "Spot the Changed Umbrella"
+pub const key_title = "Answers"
 
 pub fn all(puzzle: Puzzle, edition: Edition) -> List<Sheet> {
   picture_files(puzzle, edition) + [
@@ -87,13 +88,11 @@ fn key_page(puzzle: Puzzle, edition: Edition) -> Text {
     body.push("<text x='{margin + 60}' y='{y}' font-size='34'>{difference.sentence}</text>\n")
   }
 
-  sheet(
-    puzzle,
-    "Answers",
-    "{edition.label(puzzle.print)}: {count_of_differences(puzzle)}",
-    body,
-    y + margin,
-  )
+  sheet(puzzle, key_title, key_subtitle(puzzle, edition), body, y + margin)
+}
+
+pub fn key_subtitle(puzzle: Puzzle, edition: Edition) -> Text {
+  "{edition.label(puzzle.print)}: {count_of_differences(puzzle)}"
 }
 
 // The key has each ring twice. One that sticks out of the first picture mustn't meet one that

@@ -1,0 +1,72 @@
+// Where the key's pictures and sentences go, under its heading.
+import ./lettering { least_size, line_height }
+import ./listing { Listing }
+import ./paper { Arrangement }
+import ./rect { Rect }
+
+const least_width_mm = 70
+
+// For each millimeter of a picture's width, it and the border that holds its rings take this much.
+const ringed_width = 13
+const ringed_height = 9
+
+// `first` and `second` are the pictures with their borders. If there's a `continued` listing, for a
+// second sheet, the first leaves the last line of `body` free to say so.
+pub data KeyLayout { first: Rect, second: Rect, listed: Listing, continued: Listing? = none }
+
+// Returns none if the sentences would take more than two sheets.
+pub fn arrange(body: Rect, sentences: [Text]) -> KeyLayout? {
+  widest = min(body.width / ringed_width, body.height / ringed_height)
+  for width_mm in reverse least_width_mm..=widest {
+    whole = plans(body, width_mm).filter_map(
+      plan => listing.of_all(sentences, 0, plan.area).map(listed => plan.holding(listed))
+    )
+    if whole.max_by(each => each.listed.intro.size) is some(found) { return found }
+  }
+
+  above_last_line = Rect { ..body, height: body.height - line_height(least_size) }
+  begun = plans(above_last_line, least_width_mm).filter_map(plan => {
+    listing.of_most(sentences, 0, plan.area, least_size).map(listed => plan.holding(listed))
+  })
+
+  fullest = try begun.max_by(each => each.listed.entries.size)
+  KeyLayout {
+    ..fullest,
+    continued: try listing.of_all(sentences, fullest.listed.entries.size, body),
+  }
+}
+
+// A way to place the pictures, and the area that it leaves for sentences.
+data Plan { first: Rect, second: Rect, area: Rect }
+
+fn Plan.holding(self, take listed: Listing) -> KeyLayout {
+  KeyLayout { first: @first, second: @second, listed }
+}
+
+// The plans that have room for pictures of this width, with the best looking first.
+fn plans(body: Rect, width_mm: Int) -> List<Plan> {
+  (width, height) = (ringed_width * width_mm, ringed_height * width_mm)
+  border = width_mm / 2
+  var found = List<Plan>()
+  for arrangement in Arrangement.all {
+    (across, down) = arrangement.span(width, height, 0)
+    if across > body.width or down > body.height { continue }
+
+    at_left = Rect { left: body.left, top: body.top, width, height }
+    centered = Rect { ..at_left, left: body.centered(across, down).left }
+    under = Rect { ..body, top: body.top + down, height: body.height - down }
+    beside = Rect {
+      left: body.left + across,
+      top: body.top + border,
+      width: body.width - across,
+      height: body.height - border,
+    }
+
+    in_line = Rect { ..under, left: centered.left + border, width: across - 2 * border }
+    for (first, area) in [(centered, in_line), (centered, under), (at_left, beside)] {
+      found.push(Plan { first, second: arrangement.after(first, 0), area })
+    }
+  }
+
+  found
+}
