@@ -1,0 +1,125 @@
+#!/usr/bin/env python3
+"""Has a browser measure the sheets that $PROGRAM fits to paper, each as full as its street allows.
+
+An argument says how many seeds to try for each paper.
+"""
+import html
+import itertools
+import json
+import math
+import os
+import re
+import shutil
+import subprocess
+import sys
+from pathlib import Path
+
+# The options, the paper's width, height and margin, and how many sheets the fullest key takes.
+PAPERS = [
+    ("-p A3 -l", 420, 297, 10, 1),
+    ("-p A4 -b", 210, 297, 10, 1),
+    ("-p letter -l", 279, 216, 10, 1),
+    ("-p A5 --margin 25", 148, 210, 25, 2),
+    ("-p 80x147 --margin 0", 80, 147, 0, 2),
+    ("-p 89x165 -l --margin 0", 165, 89, 0, 2),
+    ("-p 2000x2000 --margin 0", 2000, 2000, 0, 1),
+]
+FONTS = ["", "sans-serif", "DejaVu Sans", "Verdana", "monospace"]
+HAIR = 0.02  # The browser places things to a 64th of a pixel, and a pixel is 0.26 mm.
+
+# For each font and each sheet, lists what's printed, with its box in millimeters from the corner.
+MEASURE = """
+const MM = 96 / 25.4;
+function measure(sheet, font) {
+  const paper = sheet.getBoundingClientRect();
+  const marks = [...sheet.querySelectorAll("text, circle, path, svg rect[fill=none]")].map(each => {
+    each.style.fontFamily = font;
+    const box = each.getBBox(), to = each.getScreenCTM();
+    const edge = each.matches("circle, path") ? each.getAttribute("stroke-width") / 2 : 0;
+    const corner = (x, y) => [(to.a * x + to.e - paper.x) / MM, (to.d * y + to.f - paper.y) / MM];
+    return {
+      tag: each.tagName,
+      text: each.textContent,
+      size: each.getAttribute("font-size") * to.a / MM,
+      isOnPicture: each.parentNode.querySelector(":scope > svg") != null,
+      isNumber: each.matches("text[fill]"),
+      box: [...corner(box.x - edge, box.y - edge),
+            ...corner(box.x + box.width + edge, box.y + box.height + edge)],
+    };
+  });
+  return {size: [paper.width / MM, paper.height / MM], marks};
+}
+onload = () => {
+  const sheets = [...document.querySelectorAll("body > svg")];
+  document.body.textContent = JSON.stringify(fonts.map(font => sheets.map(each => measure(each, font))));
+};
+"""
+
+
+def measure(files):
+    page = "<style>body > svg {position: absolute}</style>"
+    page += f"<script>const fonts = {json.dumps(FONTS)};{MEASURE}</script>"
+    Path("sheets.html").write_text(page + "".join(file.read_text() for file in files))
+    command = ["chromium", "--headless", "--no-sandbox", "--disable-gpu", "--user-data-dir=profile"]
+    command += ["--dump-dom", Path("sheets.html").resolve().as_uri()]
+    dom = subprocess.run(command, capture_output=True, text=True, check=True, timeout=120).stdout
+    return json.loads(html.unescape(re.search(r"<body>(.*)</body>", dom, re.S)[1]))
+
+
+def make_fullest(options):
+    """Returns the printed lines."""
+    command = [os.environ["PROGRAM"], "menu", "-m", "2027-09", *options.split(), "-n"]
+    refusal = subprocess.run([*command, "99"], capture_output=True, text=True).stderr
+    room = re.search(r"room for (\d+)", refusal)[1]
+    return subprocess.check_output([*command, room], text=True).splitlines()
+
+
+def overlap(a, b):
+    return all(min(a[at + 2], b[at + 2]) - max(a[at], b[at]) > HAIR for at in [0, 1])
+
+
+def check_sheet(sheet, width, height, margin, where):
+    assert math.dist(sheet["size"], [width, height]) < HAIR, f"wrong size, {where}"
+    for mark in sheet["marks"]:
+        left, top, right, bottom = mark["box"]
+        assert min(left, top, width - right, height - bottom) > margin - HAIR, f"{mark}, {where}"
+        if mark["tag"] == "text" and not mark["isOnPicture"]:
+            assert mark["size"] > 2.499, f"{mark} is too small, {where}"
+    # A number lies on its badge, and rings lie on their picture.
+    for a, b in itertools.combinations([each for each in sheet["marks"] if not each["isNumber"]], 2):
+        if not all(each["isOnPicture"] or each["tag"] == "rect" for each in [a, b]):
+            assert not overlap(a["box"], b["box"]), f"{a} runs into {b}, {where}"
+
+
+def picture_widths(sheet):
+    return [each["box"][2] - each["box"][0] for each in sheet["marks"] if each["tag"] == "rect"]
+
+
+def words(sheet):
+    return " ".join(each["text"] for each in sheet["marks"] if each["text"] and not each["isOnPicture"])
+
+
+def check_paper(options, width, height, margin, key_sheets):
+    first_line, *answers, _ = make_fullest(options)
+    heading = f"Answers {first_line.removesuffix(' in the second picture')} In the second picture: "
+    sentences = " ".join(re.sub(r"\.(.*) \(.*", r"\1", each) for each in answers)
+    labeled = int(re.search(r"(\d+) mm", first_line)[1])
+    files = [Path("menu", name) for name in ["page.svg", "key.svg", "key-continued.svg"]]
+    assert [file.exists() for file in files] == [True, True, key_sheets == 2], options
+    for font, (page, *keys) in zip(FONTS, measure(files[: 1 + key_sheets]), strict=True):
+        where = f"{options}, in {font or 'its own font'}"
+        for sheet in [page, *keys]:
+            check_sheet(sheet, width, height, margin, where)
+        assert [abs(each - labeled) < HAIR for each in picture_widths(page)] == [True, True], where
+        assert [each > 70 - HAIR for each in picture_widths(keys[0])] == [True, True], where
+        between = " This key is continued on the next sheet. " + heading
+        assert " ".join(map(words, keys)).replace(between, " ") == heading + sentences, where
+
+
+if not shutil.which("chromium"):
+    Path(os.environ["SKIP_FILE"]).write_text("chromium isn't installed")
+    sys.exit(0)
+
+for at in range(int(sys.argv[1]) if len(sys.argv) > 1 else 1):
+    for options, *paper in PAPERS:
+        check_paper(f"{options} -s {at - 2**63}", *paper)
