@@ -64,6 +64,21 @@ pub const gap_mm = 5
 
 pub const least_width_mm = 80
 
+// Whether a page with pictures of this width fits. A picture's height is two thirds of its width,
+// so heights are compared in thirds of a millimeter.
+pub spec fn page_fits(size: PaperSize, margin: Int, arrangement: Arrangement, width: Int) -> Bool {
+  match arrangement {
+    :stacked => {
+      2 * margin + width <= size.width
+        and 3 * (2 * margin + 20 + 5 + 15) + 2 * 2 * width <= 3 * size.height
+    }
+    :side_by_side => {
+      2 * margin + 2 * width + 5 <= size.width
+        and 3 * (2 * margin + 20 + 15) + 2 * width <= 3 * size.height
+    }
+  }
+}
+
 // Paper that's large enough for a page. `arrangement` is the one that allows the greatest width.
 pub type Paper {
   pub readonly size: PaperSize,
@@ -71,9 +86,23 @@ pub type Paper {
   pub readonly arrangement: Arrangement,
   pub readonly greatest_width: Millimeters,
 }
+  claim @greatest_width >= 80 and page_fits(@size, @margin, @arrangement, @greatest_width)
+  claim every other: Arrangement { not page_fits(@size, @margin, other, @greatest_width + 1) }
+  claim if page_fits(@size, @margin, :stacked, @greatest_width) { @arrangement == :stacked }
+
+pub spec fn is_inside_margins(on: Paper, place: Rect) -> Bool {
+  12 * on.margin <= place.left
+    and 12 * on.margin <= place.top
+    and place.left + place.width <= 12 * (on.size.width - on.margin)
+    and place.top + place.height <= 12 * (on.size.height - on.margin)
+}
 
 // Returns none if the paper is too small.
 pub fn Paper.of(size: PaperSize, margin: Margin) -> Paper? {
+  claim (result is not none)
+    == (page_fits(size, margin, :stacked, 80) or page_fits(size, margin, :side_by_side, 80))
+  claim if result is some(made) { made.size == size and made.margin == margin }
+
   if margin > size.width / 2 or margin > size.height / 2 { return none }
 
   (across, down) = (size.width - 2 * margin, size.height - 2 * margin - head_mm - foot_mm)
