@@ -1,8 +1,8 @@
 // Where the key's pictures and sentences go, under its heading.
 import ./lettering { least_size, line_height }
-import ./listing { Listing }
+import ./listing { Listing, are_in_order }
 import ./paper { Arrangement }
-import ./rect { Rect }
+import ./rect { Rect, are_apart, is_inside }
 
 const least_width_mm = 70
 
@@ -14,8 +14,35 @@ const ringed_height = 9
 // second sheet, the first leaves the last line of `body` free to say so.
 pub data KeyLayout { first: Rect, second: Rect, listed: Listing, continued: Listing? = none }
 
+// Both pictures are at least 70 mm wide. They and the sentences' area have places of their own.
+spec fn shares_out(body: Rect, first: Rect, second: Rect, area: Rect) -> Bool {
+  first.width >= 13 * 70
+    and 9 * first.width == 13 * first.height
+    and second.width == first.width
+    and second.height == first.height
+    and is_inside(first, body)
+    and is_inside(second, body)
+    and is_inside(area, body)
+    and are_apart(first, second)
+    and are_apart(first, area)
+    and are_apart(second, area)
+}
+
 // Returns none if the sentences would take more than two sheets.
 pub fn arrange(body: Rect, sentences: [Text]) -> KeyLayout? {
+  claim if result is some(made) {
+    shares_out(body, made.first, made.second, made.listed.area)
+      and are_in_order(made.listed.entries, 0, made.listed.area)
+  }
+
+  claim if result is some(made) {
+    match made.continued {
+      none => made.listed.entries.size == sentences.size
+      some(rest) => are_in_order(rest.entries, made.listed.entries.size, body)
+        and made.listed.entries.size + rest.entries.size == sentences.size
+    }
+  }
+
   widest = min(body.width / ringed_width, body.height / ringed_height)
   for width_mm in reverse least_width_mm..=widest {
     whole = plans(body, width_mm).filter_map(
@@ -45,6 +72,9 @@ fn Plan.holding(self, take listed: Listing) -> KeyLayout {
 
 // The plans that have room for pictures of this width, with the best looking first.
 fn plans(body: Rect, width_mm: Int) -> List<Plan> {
+  require width_mm >= least_width_mm
+  claim every each in result { shares_out(body, each.first, each.second, each.area) }
+
   (width, height) = (ringed_width * width_mm, ringed_height * width_mm)
   border = width_mm / 2
   var found = List<Plan>()

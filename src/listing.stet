@@ -1,7 +1,7 @@
 // Sets the key's numbered sentences in columns.
 import ./key
 import ./lettering { Block, FontSize, least_size, line_height }
-import ./rect { Rect, per_mm }
+import ./rect { Rect, are_apart, is_inside, per_mm }
 
 pub const intro = "In the second picture:"
 
@@ -15,6 +15,15 @@ pub data Entry { number: Int, place: Rect, sentence: Block }
 // `intro` goes at the top left of `area`, over the entries.
 pub data Listing { area: Rect, intro: Block, entries: List<Entry> }
 
+// The entries are numbered on from `skipped`, and each has a place of its own in the area.
+pub spec fn are_in_order(entries: [Entry], skipped: Int, area: Rect) -> Bool {
+  every i in 0..entries.size {
+    entries[i].number == skipped + i + 1
+      and is_inside(entries[i].place, area)
+      and every j in 0..i { are_apart(entries[j].place, entries[i].place) }
+  }
+}
+
 // A badge is 47 wide on a picture. Here it's scaled so that its number is as large as the words.
 pub fn badge_width(size: FontSize) -> Int { (47 * size).ceil_div(key.number_size) }
 
@@ -22,6 +31,13 @@ pub fn indent(size: FontSize) -> Int { badge_width(size) + size / 3 }
 
 // Lists all the sentences that follow the first `skipped`, in the largest type that fits.
 pub fn of_all(sentences: [Text], skipped: Int, area: Rect) -> Listing? {
+  require 0 <= skipped <= sentences.size
+  claim if result is some(made) {
+    made.area == area
+      and are_in_order(made.entries, skipped, area)
+      and skipped + made.entries.size == sentences.size
+  }
+
   var best: Listing? = none
   for size in least_size..=largest_size {
     larger = of_most(sentences, skipped, area, size) else break
@@ -35,6 +51,13 @@ pub fn of_all(sentences: [Text], skipped: Int, area: Rect) -> Listing? {
 // Lists as many as fit, in no more columns than that takes. Returns none if not even one column
 // fits.
 pub fn of_most(sentences: [Text], skipped: Int, area: Rect, size: FontSize) -> Listing? {
+  require 0 <= skipped <= sentences.size
+  claim if result is some(made) {
+    made.area == area
+      and are_in_order(made.entries, skipped, area)
+      and skipped + made.entries.size <= sentences.size
+  }
+
   heading = try lettering.wrapped(intro, size, :bold, area.width)
   if heading.height() > area.height { return none }
 
@@ -54,9 +77,22 @@ fn in_columns(
   size: FontSize,
   columns: Int,
 ) -> List<Entry> {
+  require 0 <= skipped <= sentences.size
+  require columns >= 1, columns * (least_column + gutter) <= area.width + gutter
+  claim are_in_order(result, skipped, area) and skipped + result.size <= sentences.size
+
   width = (area.width + gutter) / columns - gutter
   var entries = List<Entry>(), left = area.left, top = area.top
   for at in skipped..sentences.size {
+    invariant entries.size == at - skipped and are_in_order(entries, skipped, area)
+    invariant left >= area.left and top >= area.top
+    invariant every each in entries {
+      each.place.left + each.place.width <= left
+        or (each.place.left == left
+          and each.place.width == width
+          and each.place.top + each.place.height <= top)
+    }
+
     sentence = lettering.wrapped(sentences[at], size, :normal, width - indent(size)) else break
     height = sentence.height() + badge_width(size) - line_height(size)
     if top + height > area.bottom() {
