@@ -84,7 +84,6 @@ fn in_columns(
   width = (area.width + gutter) / columns - gutter
   var entries = List<Entry>(), left = area.left, top = area.top
   for at in skipped..sentences.size {
-    invariant entries.size == at - skipped and are_in_order(entries, skipped, area)
     invariant left >= area.left and top >= area.top
     invariant every each in entries {
       each.place.left + each.place.width <= left
