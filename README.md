@@ -12,14 +12,18 @@ small is replaced.
     tmp/umbrella tmp/menu
     tmp/umbrella tmp/may --month 2027-05 --differences 10
     tmp/umbrella tmp/small --black-and-white --width 90 --seed 2
+    tmp/umbrella tmp/placemat --paper A3 --landscape
 
 | Option | What it sets | Default |
 |-|-|-|
 | `-m`, `--month YYYY-MM` | The month. Each has its own street | this month |
 | `-s`, `--seed N` | Another street for the same month | 0 |
 | `-n`, `--differences N` | How many differences there are | 7 |
-| `-w`, `--width MM` | How wide each picture prints, in millimeters | 120 |
+| `-w`, `--width MM` | How wide each picture prints, in millimeters | 120, or the greatest that the paper allows |
 | `-b`, `--black-and-white` | Black ink only, which also makes a coloring page | color |
+| `-p`, `--paper SIZE` | The paper for the page and the key: `A3`, `A4`, `A5`, `letter`, or a width and height from 1 to 2000 mm, as in `230x196` | sheets sized to the pictures |
+| `-l`, `--landscape` | Puts the paper's longer side across | as given |
+| `--margin MM` | The paper's blank border, on all four sides | 10 |
 
 It prints the answers, with how much of each change shows, and saves four files in the folder:
 
@@ -43,6 +47,28 @@ that many makes a puzzle. A wrong option exits with 2, and a failure to save or 
 **A failed save may lose the puzzle that was in the folder,** because the old files are removed
 first. To get it back, run the command again with that puzzle's options.
 
+### Fitting your paper
+
+With `--paper`, the page and the key are exactly that size, so print them at 100%, and not with "fit
+to page". The page allows 20 mm above the pictures, 15 mm below and 5 mm between them. They're stacked
+or side by side, whichever lets them be wider, and a last printed line says which. The puzzle is the
+one that `--width` alone makes at that width.
+
+| Paper | Greatest width | In landscape |
+|-|-|-|
+| A3 | 270 mm, stacked | 197 mm, side by side |
+| A4 | 177 mm, stacked | 136 mm, side by side |
+| A5 | 112 mm, stacked | 92 mm, side by side |
+| letter | 164 mm, stacked | 127 mm, side by side |
+
+The key's pictures are as wide as leaves room for its sentences, and at least 70 mm. Sentences that
+still don't fit go on to a fifth file, `key-continued.svg`, and the key says so. Any save that doesn't
+need that file removes an old one.
+
+It exits with 2, and leaves the folder alone, for the first of these: a malformed size or margin,
+`--landscape` or `--margin` without `--paper`, paper that's too small for 80 mm pictures, and a
+`--width` over the greatest.
+
 ## What's proved, and what's tested
 
 **Proved,** of every puzzle that's made:
@@ -62,8 +88,21 @@ first. To get it back, run the command again with that puzzle's options.
 It's also proved that a black-and-white page turns every paint into pure black or pure white. That
 the measuring and the SVG files both use those paints is only tested.
 
-The proofs stop at the puzzle's shapes, rings and sentences. They don't cover writing those as SVG
-or as printed answers, and they don't say that a puzzle will be found.
+**Proved,** of the layout on any paper:
+- The greatest width fits, no greater one does in either arrangement, and a tie goes to stacked.
+  Paper is too small just when 80 mm pictures fit in neither.
+- The page's two pictures have the width that's asked for, are 3 wide to 2 high, and are 5 mm apart,
+  with the first on top or on the left. They, and the spaces above and below them, are centered
+  inside the margins. That the words and raindrops keep to those spaces is only tested.
+- The key's pictures are at least 70 mm wide. They, with borders for their rings, and each sentence
+  have places that don't overlap, inside the space that's given for them. That this space is under
+  the heading and inside the margins, and that words keep to their places, is only tested.
+- The key's sheets together have a place for each number once, in order. That the right sentence is
+  written there is only tested.
+
+The proofs stop at the puzzle's shapes, rings and sentences, and at their places on paper. They don't
+cover writing those as SVG or as printed answers, and they don't say that a puzzle will be found, or
+that its key will fit on two sheets.
 
 **Checked on every run,** before anything is saved: both pictures are painted whole, and have to
 differ inside every ring and nowhere else. It's proved that no puzzle skips this check.
@@ -82,7 +121,16 @@ differ inside every ring and nowhere else. It's proved that no puzzle skips this
 - A month repeats and the next one differs.
 - The month, the seed, the width and the inks can be read back from every label.
 - A crash, a failing disk or a second run never leaves one puzzle's key beside another's pictures.
+  That includes the key's extra sheet.
+- With `--paper`, nothing on a sheet reaches into the margins, type is at least 2.5 mm apart from the
+  numbers on the pictures, and words run into nothing. The page's pictures measure the width on its
+  label, and the puzzle is the one that this width makes without `--paper`.
+- With the default margin, one sheet of A3, A4 or letter holds a street's 60 longest sentences, and
+  A5 its 7 longest. The fullest puzzle that's been seen has 34. On the smallest papers, two sheets
+  hold more than any puzzle that's been seen there. If they ever didn't, the run would stop with an
+  error before saving anything.
 
 `test/browser.py` has Chromium draw the two pictures and the key, and checks the count, the rings,
 the sizes and the inks against its pixels. It also checks that long labels lie whole on their sheets,
-in several fonts. It's skipped where there's no Chromium.
+in several fonts. `test/paper.py` has it measure every mark on the page and the key for seven papers,
+in those fonts. Both are skipped where there's no Chromium.
