@@ -399,3 +399,15 @@ test "a continued key's extra sheet goes with the next save, on paper or not" wi
     expect not saved("menu/key.svg").contains("continued")
   })
 }
+
+test "black-and-white sheets on paper have no other color" with scenarios {
+  set_time_limit(120s)
+  with_tool(() => {
+    expect run_command("menu -b -p 80x147 --margin 0").exit_code == 0
+    for name in ["page", "key", "key-continued"] {
+      file = saved("menu/{name}.svg").replace(`"`, "'")
+      paints = each_between(file, "fill='", "'") + each_between(file, "stroke='", "'")
+      expect paints.all(paint => paint is "#000000" | "#ffffff" | "none")
+    }
+  })
+}
