@@ -1,7 +1,9 @@
 # Notes
 
 ## Open questions about the spec
-None.
+Is a ring with a flat side all right as the example? It's meant to look like the key's, but the page
+has less room around its pictures, which mustn't move. A whole ring near a picture's edge could reach
+into the margins, against rule 10, or over the other picture. So it's flattened there, as below.
 
 ## Rules that must always hold
 1. If the page says seven differences, there are seven: each is in one place, inside its own ring,
@@ -24,6 +26,9 @@ None.
 11. On named paper, the page's pictures measure exactly the width on its label, and are the puzzle
     that this width makes without `--paper`.
 12. The key's sheets together name every difference once, and all belong to the pictures beside them.
+13. In both pictures, an example's ring is around the difference that has that number on the key, and
+    around no other.
+14. An example never changes the puzzle, so a key that was printed without it still fits the page.
 
 ## Other rules
 - Umbrellas are tried first, so one changes unless none can be seen at that size. After that, the
@@ -51,6 +56,10 @@ None.
   whatever `--width` is. The type then grows into any room that's left, up to 3.5 mm.
 - The key's sentences go under its pictures or to their right, in columns at least 45 mm wide. A key
   is only continued if they don't fit with 70 mm pictures.
+- An example's ring is the key's, and may stick out of its picture. Where it would reach into the
+  margins, the other picture, the question's line or the row of raindrops, it runs straight along
+  that edge instead. It's still closed, and has the same shape in both pictures.
+- A fault in the paper's options is reported before an `--example` that the puzzle doesn't have.
 - "This month" is by UTC.
 - A run replaces the puzzle's files in its folder without asking, and touches no others. It resets
   their permissions, and replaces an empty folder that has one of their names. `key-continued.svg`
