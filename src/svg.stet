@@ -2,12 +2,16 @@
 import markup
 import ./paint { Inks }
 import ./print { Print }
-import ./shape { Shape, frame_width, outline_width, picture_height, picture_width }
+import ./shape { Point, Shape, frame_width, outline_width, picture_height, picture_width }
 
 fn number(value: F64) -> Text { "{value.round_to(1) + 0.0}" }  // Adding 0 turns -0 into 0.
 
+pub fn point_list(points: [Point]) -> Text {
+  points.map(((x, y)) => "{number(x)},{number(y)}").join(" ")
+}
+
 fn element(shape: Shape, inks: Inks) -> Html {
-  points = shape.points.map(((x, y)) => "{number(x)},{number(y)}").join(" ")
+  points = point_list(shape.points)
   match shape.style {
     :outlined(paint) => "<polygon points='{points}' fill='{inks.printed(paint).hex()}'/>\n"
     :flat(paint) => {
