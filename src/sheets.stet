@@ -1,9 +1,11 @@
 // What's made from a puzzle: its files, and its answers as text.
 import markup
 import ./edition { Edition }
+import ./example
 import ./key
 import ./paint { Inks }
 import ./puzzle { Puzzle }
+import ./rect { Rect }
 import ./ring { Ring }
 import ./shape { picture_height, picture_width }
 import ./svg
@@ -13,6 +15,7 @@ pub data Sheet { file_name: Text, contents: Text }
 // The page and the key are laid out in picture units. A margin has room for a ring's overhang.
 pub const margin = 50
 const sheet_width = picture_width + 2 * margin
+const subtitle_y = 140
 const first_top = 190
 const key_second_top = first_top + picture_height + 2 * margin
 
@@ -22,9 +25,9 @@ pub const continued_name = "key-continued.svg"
 pub const page_title = "Spot the Changed Umbrella"
 pub const key_title = "Answers"
 
-pub fn all(puzzle: Puzzle, edition: Edition) -> List<Sheet> {
+pub fn all(puzzle: Puzzle, edition: Edition, example_number: Int? = none) -> List<Sheet> {
   picture_files(puzzle, edition) + [
-    Sheet { file_name: "page.svg", contents: puzzle_page(puzzle, edition) },
+    Sheet { file_name: "page.svg", contents: puzzle_page(puzzle, edition, example_number) },
     Sheet { file_name: "key.svg", contents: key_page(puzzle, edition) },
   ]
 }
@@ -41,29 +44,51 @@ pub fn picture_files(puzzle: Puzzle, edition: Edition) -> List<Sheet> {
 }
 
 // Both pictures, over a row of raindrops for the child to mark off.
-fn puzzle_page(puzzle: Puzzle, edition: Edition) -> Text {
+fn puzzle_page(puzzle: Puzzle, edition: Edition, example_number: Int? = none) -> Text {
   second_top = first_top + picture_height + 40
   drops_y = second_top + picture_height + 30
   var body = pictures(puzzle, second_top)
-  body.push(raindrops(puzzle, sheet_width / 2, drops_y, picture_width))
+  if example_number is some(number) {
+    first = Rect { left: margin, top: first_top, width: picture_width, height: picture_height }
+    free_top = subtitle_y + 10  // This is under the tails of the question's letters.
+    free = Rect { left: 0, top: free_top, width: sheet_width, height: drops_y - 2 - free_top }
+    mark = example.mark(puzzle, number, first, Rect { ..first, top: second_top }, free)
+    body.append(over_pictures(mark, second_top))
+  }
+
+  body.push(raindrops(puzzle, sheet_width / 2, drops_y, picture_width, example_number))
   body.push(centered(edition.label(puzzle.print), drops_y + 100, 28))
-  sheet(puzzle, page_title, question(puzzle), body, drops_y + 130)
+  sheet(puzzle, page_title, question(puzzle, example_number), body, drops_y + 130)
 }
 
-pub fn question(puzzle: Puzzle) -> Text {
-  "Can you find {count_of_differences(puzzle)}? Fill in a raindrop for each!"
+pub fn question(puzzle: Puzzle, example_number: Int? = none) -> Text {
+  hint = if example_number is none {
+    "Fill in a raindrop for each!"
+  } else {
+    "One is ringed for you!"
+  }
+
+  "Can you find {count_of_differences(puzzle)}? {hint}"
 }
 
 // A row that's no longer than `length`. A drop reaches from 2 units above `tips_y` to 54 below.
-pub fn raindrops(puzzle: Puzzle, middle: Int, tips_y: Int, length: Int) -> Html {
+pub fn raindrops(
+  puzzle: Puzzle,
+  middle: Int,
+  tips_y: Int,
+  length: Int,
+  example_number: Int? = none,
+) -> Html {
+  color = puzzle.print.inks.printed(:rain).hex()
   count = puzzle.differences.size
   spacing = min(80, length / count)
   radius = min(17, (spacing - 6) / 2)  // In a crowded row, the drops are narrower.
   var drops = List<Html>()
   for at in 0..count {
     x = middle + spacing * (2 * at + 1 - count) / 2
+    fill = if at == 0 and example_number is not none { color } else { "none" }
     drops.push(
-      "<path d='M{x},{tips_y} l{2 - radius},27 a{radius},{radius} 0 1 0 {2 * (radius - 2)},0 z' fill='none' stroke='{puzzle.print.inks.printed(:rain).hex()}' stroke-width='4' stroke-linejoin='round'/>\n"
+      "<path d='M{x},{tips_y} l{2 - radius},27 a{radius},{radius} 0 1 0 {2 * (radius - 2)},0 z' fill='{fill}' stroke='{color}' stroke-width='4' stroke-linejoin='round'/>\n"
     )
   }
 
@@ -73,10 +98,7 @@ pub fn raindrops(puzzle: Puzzle, middle: Int, tips_y: Int, length: Int) -> Html 
 // Both pictures with their rings, since a missing thing can only be seen in the first.
 fn key_page(puzzle: Puzzle, edition: Edition) -> Text {
   marks = key.marks(puzzle.differences.map(each => each.seen.ring), puzzle.print.inks)
-  var body = pictures(puzzle, key_second_top)
-  for top in [first_top, key_second_top] {
-    body.push("<g transform='translate({margin} {top})'>\n{marks}</g>\n")
-  }
+  var body = pictures(puzzle, key_second_top) + over_pictures(marks, key_second_top)
 
   var y = key_second_top + picture_height + margin + 30
   body.push(
@@ -124,6 +146,10 @@ fn pictures(puzzle: Puzzle, second_top: Int) -> List<Html> {
   ]
 }
 
+fn over_pictures(marks: Html, second_top: Int) -> List<Html> {
+  [first_top, second_top].map(top => "<g transform='translate({margin} {top})'>\n{marks}</g>\n")
+}
+
 // The reader's computer picks the font. In a wide one, a line that's half digits takes about this
 // share of the font size for each character.
 const character_width_percent = 58
@@ -137,7 +163,7 @@ fn centered(words: Str, y: Int, usual_size: Int) -> Html {
 fn sheet(puzzle: Puzzle, title: Str, subtitle: Str, body: [Html], height: Int) -> Text {
   contents = lettered(puzzle.print.inks, """
     <g font-weight="bold">{centered(title, 84, 64)}</g>
-    {centered(subtitle, 140, 36)}{body}
+    {centered(subtitle, subtitle_y, 36)}{body}
     """)
   svg.document(title, sheet_width, height, puzzle.print.unit_mm(), contents)
 }

@@ -27,8 +27,8 @@ fn three_changes(width: Millimeters = 120) -> Puzzle {
 }
 
 // With one kind of quotation mark.
-fn file(name: Str, width: Millimeters = 120) -> Text {
-  found = all(three_changes(width), may).first_where(each => each.file_name == name)
+fn file(name: Str, width: Millimeters = 120, example_number: Int? = none) -> Text {
+  found = all(three_changes(width), may, example_number).first_where(each => each.file_name == name)
     else panic("there is no {name}")
   found.contents.replace(`"`, "'")
 }
@@ -122,6 +122,51 @@ test "the page and the key both say which puzzle they are, and how many differen
   ]
   expect labels(file("key.svg"))[1].words == "May 2027, 120 mm, color: 3 differences"
   expect each_between(file("page.svg"), "<path d='M", " ") == ["570,1860", "650,1860", "730,1860"]
+}
+
+test "an example has the key's ring for that number over each picture, with no number" {
+  number = each(1..=3)
+  layers = each_between(file("page.svg", example_number: number), "<g transform='", "</g>")
+  expect layers.map(layer => "{layer.cut('\'').0}") == ["translate(50 190)", "translate(50 1030)"]
+
+  on_key = each_between(file("key.svg"), "<circle ", "/>")[2 * number - 2..2 * number]
+  for layer in layers {
+    expect each_between(layer, "<circle ", "/>") == on_key and labels(layer).is_empty()
+  }
+}
+
+test "an example fills the first raindrop and changes the question, and nothing else" {
+  number = each(1..=3)
+  page = file("page.svg", example_number: number)
+  expect each_between(page, "z' fill='", "'") == ["#4f86b8", "none", "none"]
+  expect labels(page)[1].words == "Can you find 3 differences? One is ringed for you!"
+
+  var undone = page
+    .replace("One is ringed for you!", "Fill in a raindrop for each!")
+    .replace("fill='#4f86b8'", "fill='none'")
+  for layer in each_between(page, "<g transform=", "</g>") {
+    undone = undone.replace("<g transform={layer}</g>\n", "")
+  }
+
+  expect undone == file("page.svg")
+  for name in ["first.svg", "second.svg", "key.svg"] {
+    expect file(name, example_number: number) == file(name)
+  }
+}
+
+// How high and how low the ring runs, for a square that's this far down the picture.
+fn reach_of_example(top: F64) -> (F64, F64) {
+  var rng = random.new(0)
+  street: List<Part> = [Part("hat", "A hat", block(:red, 500, top, 636, top + 136.0)).removable()]
+  made = puzzle.make(street, 1, Print { width: 120, inks: :color }, edit rng)
+  points = each_between(puzzle_page(made, may, 1), `class="answer" points="`, `"`)[0]
+  ys = points.words().map(pair => pair.cut(',').1?.to_float() else panic("it's a point"))
+  (ys.sorted_by(y => y)[0], ys.sorted_by(y => -y)[0])
+}
+
+test "an example's ring stops at the question, the other picture and the raindrops" {
+  expect reach_of_example(0).0 == -40.0 + 3.5
+  expect reach_of_example(664).1 == 828.0 - 3.5
 }
 
 const month_names: List<Text> = [
