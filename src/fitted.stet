@@ -1,6 +1,7 @@
 // A puzzle's files, with the page and the key drawn on paper that was named.
 import markup
 import ./edition { Edition }
+import ./example
 import ./key
 import ./key_layout
 import ./lettering { Block, FontSize, Weight, least_size, line_height }
@@ -14,31 +15,44 @@ import ./shape { Shape, picture_width }
 import ./sheets { Sheet }
 import ./svg
 
-pub fn all(puzzle: Puzzle, edition: Edition, on: Paper) -> List<Sheet> {
+pub fn all(
+  puzzle: Puzzle,
+  edition: Edition,
+  on: Paper,
+  example_number: Int? = none,
+) -> List<Sheet> {
   sheets.picture_files(puzzle, edition)
-    + [Sheet { file_name: "page.svg", contents: page(puzzle, edition, on) }]
+    + [Sheet { file_name: "page.svg", contents: page(puzzle, edition, on, example_number) }]
     + key_sheets(puzzle, edition, on)
 }
 
-fn page(puzzle: Puzzle, edition: Edition, on: Paper) -> Text {
+fn page(puzzle: Puzzle, edition: Edition, on: Paper, example_number: Int? = none) -> Text {
   layout = page_layout.arrange(on, puzzle.print.width)
   (head, foot, mm) = (layout.head, layout.foot, layout.grown_mm)
   inks = puzzle.print.inks
 
   title = set(sheets.page_title, 8 * mm, :bold, head.width, 10 * mm)
-  question = set(sheets.question(puzzle), 4 * mm, :normal, head.width, 7 * mm)
+  question = set(sheets.question(puzzle, example_number), 4 * mm, :normal, head.width, 7 * mm)
   title_top = head.top + (head.height - title.height() - question.height()) / 3
 
   // The raindrops are drawn in tenths of a millimeter, and take the foot's first 8 mm.
-  drops = sheets.raindrops(puzzle, 0, 24, 10 * foot.width / mm)
+  drops = sheets.raindrops(puzzle, 0, 24, 10 * foot.width / mm, example_number)
   label = set(edition.label(puzzle.print), 3 * mm, :normal, foot.width, 7 * mm)
   label_top = foot.top + 8 * mm + (7 * mm - label.height()) / 2
+
+  // An example's ring has to keep between the question and the raindrops' tips.
+  free_top = title_top + title.height() + question.height()
+  free = Rect { ..head, top: free_top, height: foot.top + 2 * mm - free_top }
+  mark: Html = match example_number {
+    some(number) => example.mark(puzzle, number, layout.first, layout.second, free)
+    none => ""
+  }
 
   sheet(sheets.page_title, on, inks, [
     title.drawn(:middle, head.middle(), title_top),
     question.drawn(:middle, head.middle(), title_top + title.height()),
-    in_frame(layout.first, svg.picture(puzzle.first_picture(), inks, 0, 0)),
-    in_frame(layout.second, svg.picture(puzzle.second_picture(), inks, 0, 0)),
+    in_frame(layout.first, marked(puzzle.first_picture(), mark, inks)),
+    in_frame(layout.second, marked(puzzle.second_picture(), mark, inks)),
     placed(foot.middle(), foot.top, F64(mm) / 10.0, drops),
     label.drawn(:middle, foot.middle(), label_top),
   ])
@@ -89,8 +103,12 @@ fn key_heading(words: Str, room: Rect) -> (Html, Rect) {
 // `place` includes a border around the picture, for the rings and numbers that stick out of it.
 fn ringed(place: Rect, shapes: [Shape], marks: Html, inks: Inks) -> Html {
   scale = F64(place.width) / F64(picture_width + 2 * sheets.margin)
-  marked: Html = "{svg.picture(shapes, inks, 0, 0)}{marks}"
-  placed(place.left, place.top, scale, placed(sheets.margin, sheets.margin, 1, marked))
+  drawing = marked(shapes, marks, inks)
+  placed(place.left, place.top, scale, placed(sheets.margin, sheets.margin, 1, drawing))
+}
+
+fn marked(shapes: [Shape], marks: Html, inks: Inks) -> Html {
+  "{svg.picture(shapes, inks, 0, 0)}{marks}"
 }
 
 fn listed(list: Listing, inks: Inks) -> Html {

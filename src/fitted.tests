@@ -5,6 +5,7 @@ import ./paper { Margin, PaperSize, Side }
 import ./part { Part }
 import ./print { Millimeters, Print }
 import ./printout { Mark, Printout, hair }
+import ./ring { Ring }
 import ./shape { flat, rectangle }
 
 const may = Edition { month: YearMonth { year: 2027, month: 5 }, seed: 0 }
@@ -85,6 +86,92 @@ test "on any paper, the page is whole, and has the puzzle's pictures at their wi
     expect (picture.right - picture.left - F64(width)).abs() < hair
     expect (picture.bottom - picture.top - F64(width) / 1.5).abs() < hair
   }
+}
+
+// Checks a page that has an example against the one that hasn't. Returns how far its ring falls
+// short of the key's, in picture units: on the left, above, on the right and below.
+fn check_example(made: Puzzle, edition: Edition, on: Paper, number: Int) -> List<F64> {
+  printed = printout.read(page(made, edition, on, number))
+  plain = printout.read(page(made, edition, on))
+  expect printed.faults(on.margin) == []
+  expect (printed.width, printed.height) == (plain.width, plain.height)
+  expect printed.all(:picture) == plain.all(:picture)
+  expect printed.all(:raindrop) == plain.all(:raindrop)
+  expect printed.marks.last() == plain.marks.last() and printed.all(:badge).is_empty()
+  expect printed.words()
+    == plain.words().replace("Fill in a raindrop for each!", "One is ringed for you!")
+
+  // Each ring is a lining and a line.
+  [_, on_first, _, on_second] = printed.all(:ring) else panic("each picture has one ring")
+  own = made.differences[number - 1].seen.ring
+  short = shortfall(on_first, printed.all(:picture)[0], own)
+  expect shortfall(on_second, printed.all(:picture)[1], own) == short
+  expect short.all(each => each >= 0.0)
+  short
+}
+
+fn shortfall(drawn: Mark, picture: Mark, own: Ring) -> List<F64> {
+  unit = (picture.right - picture.left) / 1200.0
+  (x, y, reach) = (F64(own.center.x), F64(own.center.y), F64(own.radius + 7))
+  (left, top) = ((drawn.left - picture.left) / unit, (drawn.top - picture.top) / unit)
+  (right, bottom) = ((drawn.right - picture.left) / unit, (drawn.bottom - picture.top) / unit)
+
+  // The ring may be flattened, but never inside the picture's frame.
+  expect left < max(x - reach, 0.0) + hair and right > min(x + reach, 1200.0) - hair
+  expect top < max(y - reach, 0.0) + hair and bottom > min(y + reach, 800.0) - hair
+  [left - (x - reach), top - (y - reach), x + reach - right, y + reach - bottom].map(
+    each => each.round_to(3)
+  )
+}
+
+// Four squares, whose rings stick far out of the picture: on the left, above, below and on the
+// right.
+fn squares_at_the_edges(width: Millimeters, inks: Inks = :color) -> Puzzle {
+  blocks = [(0.0, 300.0), (300.0, 0.0), (600.0, 664.0), (1064.0, 300.0)].map(((x, y)) => {
+    Part("hat", "A hat", [flat(:navy, rectangle(x, y, x + 136.0, y + 136.0))]).removable()
+  })
+
+  var rng = random.new(0)
+  puzzle.make(blocks, 4, Print { width, inks }, edit rng)
+}
+
+fn flattened_examples(size: Str, width: Millimeters) -> List<Int> {
+  made = squares_at_the_edges(width)
+  [1, 2, 3, 4].filter(n => check_example(made, may, paper_of(size), n).any(each => each > 0.0))
+}
+
+test "an example's ring is only flattened on a side that lacks room" {
+  expect flattened_examples("A4", 60) == []
+  expect flattened_examples("A4", 177) == [2, 3]
+  expect flattened_examples("A5", 112) == [2, 3]  // The question is 3 mm above the pictures.
+  expect flattened_examples("A3", 270) == [1, 2, 3, 4]
+  expect flattened_examples("297x210", 136) == [1, 3, 4]
+}
+
+test "on any paper, an example's ring is the key's, and runs into nothing" (
+  seed: Int,
+  edition: Edition,
+  inks: Inks,
+) {
+  set_time_limit(120s)
+  var rng = random.new(seed)
+  on = some_paper(edit rng)
+  width = if rng.chance(0.5) { on.greatest_width } else { rng.between(70, on.greatest_width) }
+  at_edges = squares_at_the_edges(width, inks)
+  for number in 1..=4 { _ = check_example(at_edges, edition, on, number) }
+
+  count = rng.between(2, 48)
+  _ = check_example(hats(count, width, inks), edition, on, rng.between(1, count))
+}
+
+test "on paper, an example fills the first raindrop, and leaves the other files alone" {
+  (made, on) = (hats(20, 80, :black_and_white), paper_of("80x147", 0))
+  (with_example, plain) = (all(made, longest, on, 20), all(made, longest, on))
+  expect with_example.size == 5 and with_example[2].file_name == "page.svg"
+  expect with_example[..2] == plain[..2] and with_example[3..] == plain[3..]
+
+  fills = with_example[2].contents.replace(`"`, "'").split_text("z' fill='").list()[1..]
+  expect fills.map(each => "{each.cut('\'').0}").join(" ") == "#000000" + " none".repeat(19)
 }
 
 // What's read on a sheet of the key, with the numbers that stand beside the sentences.

@@ -48,6 +48,13 @@ fn Frame.read(self, tag: Str) -> Mark? {
     reach = attribute(tag, "r") + attribute(tag, "stroke-width") / 2.0
     (x, y) = (attribute(tag, "cx") - reach, attribute(tag, "cy") - reach)
     @mark(if tag.contains("fill='none'") { :ring } else { :badge }, x, y, 2.0 * reach, 2.0 * reach)
+  } else if tag.starts_with("<polygon ") and tag.contains("fill='none'") {
+    points = between(tag, "points='", "'").words().map(pair => "({pair})")
+    xs = points.map(point => number(point, "(", ",")).sorted_by(x => x)
+    ys = points.map(point => number(point, ",", ")")).sorted_by(y => y)
+    (line, last) = (attribute(tag, "stroke-width"), points.size - 1)
+    (x, y) = (xs[0] - line / 2.0, ys[0] - line / 2.0)
+    @mark(:ring, x, y, xs[last] - xs[0] + line, ys[last] - ys[0] + line)
   } else {
     none
   }
@@ -73,7 +80,7 @@ pub fn read(file: Str) -> Printout {
       frames.push(frame)
     } else if tag == "</g>" {
       _ = frames.pop()
-    } else if tag.starts_with("<polygon ") {
+    } else if tag.starts_with("<polygon ") and not tag.contains("fill='none'") {
       marks[marks.size - 1].text.add(between(tag, "points='", "'") + ";")
     } else if frame.read(tag) is some(mark) {
       if tag.starts_with("<text ") and tag.contains("fill='#ffffff'") {
