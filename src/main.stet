@@ -27,6 +27,7 @@ data Options {
   paper: PaperSize?,        // fit the page and the key to A3, A4, A5, letter or, say, 230x196 mm
   landscape: Bool,          // put the paper's longer side across
   margin: Margin?,          // the paper's blank border in millimeters (default: 10)
+  example: Int?,            // ring the difference with this number on the page, as an example
 }
 
 Options is cli.Cli {
@@ -38,7 +39,8 @@ Options is cli.Cli {
   black_and_white as "-b --black-and-white",
   paper as "-p --paper SIZE",
   landscape as "-l --landscape",
-  margin as "--margin MM"
+  margin as "--margin MM",
+  example as "-e --example N"
 }
 
 // Fails with the first reason why these options don't go together.
@@ -61,6 +63,23 @@ fn paper_for(options: Options) -> Paper? {
   chosen
 }
 
+// Fails unless the puzzle will have that difference, and another one to find.
+fn example_for(options: Options) -> Int? {
+  number = try options.example
+  if options.differences == 1 {
+    fail cli.invalid(
+      "umbrella",
+      "--example needs at least 2 differences, so that one is left to find",
+    )
+  }
+
+  if not (1 <= number <= options.differences) {
+    fail cli.invalid("umbrella", "--example must be from 1 to {options.differences}")
+  }
+
+  number
+}
+
 fn explain(no_room: NoRoom, print: Print) -> Text {
   fitting = no_room.found.with_noun("visible difference", "visible differences")
   "found room for {fitting} at {print.width} mm wide. Try fewer, a greater width or another seed"
@@ -69,6 +88,7 @@ fn explain(no_room: NoRoom, print: Print) -> Text {
 fn main() -> u8 {
   options = cli.read<Options>("umbrella") catch e { return cli.report(e) }
   chosen = paper_for(options) catch e { return cli.report(e) }
+  example_number = example_for(options) catch e { return cli.report(e) }
   month = options.month else time.date(Clock.now()).year_month()
   edition = Edition { month, seed: options.seed }
   inks: Inks = if options.black_and_white { :black_and_white } else { :color }
@@ -81,13 +101,13 @@ fn main() -> u8 {
   }
 
   (files, last_line) = match chosen {
-    some(named) => (fitted.all(made, edition, named), named.summary())
-    none => (sheets.all(made, edition), "")
+    some(named) => (fitted.all(made, edition, named, example_number), named.summary())
+    none => (sheets.all(made, edition, example_number), "")
   }
 
   {
     folder.save(options.folder.path(), files)
-    io.write_stdout(sheets.answers(made, edition) + last_line)
+    io.write_stdout(sheets.answers(made, edition, example_number) + last_line)
   } catch e {
     return io.report(3, "umbrella: {e}")
   }

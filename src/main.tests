@@ -411,3 +411,130 @@ test "black-and-white sheets on paper have no other color" with scenarios {
     }
   })
 }
+
+test "an example is named after the answers, and before the paper" with scenarios {
+  set_time_limit(120s)
+  with_tool(() => {
+    expect run_command("menu -m 2027-02 -e 3") == CommandResult {
+      stdout: """
+        February 2027, 120 mm, color: 7 differences in the second picture
+        1. The woman's bag is square. (83% shows, 5 mm across)
+        2. The girl's umbrella is missing. (96% shows, 16 mm across)
+        3. The toy boat is bigger. (100% shows, 11 mm across)
+        4. A flower box on the third house is missing. (100% shows, 6 mm across)
+        5. The cafe's door is arched, with no window. (65% shows, 5 mm across)
+        6. The cafe's chimney blows its smoke the other way. (99% shows, 12 mm across)
+        7. A bird flies the other way. (100% shows, 8 mm across)
+        Example: number 3 is ringed on the page
+
+        """,
+    }
+
+    expect run_command("menu -m 2027-03 -b --example 7") == CommandResult {
+      stdout: """
+        March 2027, 120 mm, black and white: 7 differences in the second picture
+        1. The man's hat is missing. (100% shows, 6 mm across)
+        2. The cafe's roof is pointed. (86% shows, 24 mm across)
+        3. The girl's umbrella is missing. (86% shows, 16 mm across)
+        4. The duck is smaller. (100% shows, 8 mm across)
+        5. The grandma's bag is bigger. (98% shows, 4 mm across)
+        6. The fourth house's door is arched, with no window. (81% shows, 6 mm across)
+        7. The fourth house's chimney blows its smoke the other way. (100% shows, 12 mm across)
+        Example: number 7 is ringed on the page
+
+        """,
+    }
+
+    expect run_command("menu -m 2027-02 -p A4 -e 2") == CommandResult {
+      stdout: """
+        February 2027, 177 mm, color: 7 differences in the second picture
+        1. The woman's bag is square. (83% shows, 8 mm across)
+        2. The girl's umbrella is missing. (96% shows, 23 mm across)
+        3. The toy boat is bigger. (100% shows, 16 mm across)
+        4. A flower box on the third house is missing. (100% shows, 9 mm across)
+        5. The cafe's door is arched, with no window. (65% shows, 8 mm across)
+        6. The cafe's chimney blows its smoke the other way. (99% shows, 18 mm across)
+        7. A bird flies the other way. (100% shows, 12 mm across)
+        Example: number 2 is ringed on the page
+        Paper: 210 x 297 mm, pictures stacked
+
+        """,
+    }
+
+    expect run_command("menu -m 2027-06 -s 4 -n 2 -p A5 -l -e 1") == CommandResult {
+      stdout: """
+        June 2027, seed 4, 92 mm, color: 2 differences in the second picture
+        1. The man's umbrella has a pointed top. (100% shows, 11 mm across)
+        2. The dog faces the other way. (100% shows, 8 mm across)
+        Example: number 1 is ringed on the page
+        Paper: 210 x 148 mm, pictures side by side
+
+        """,
+    }
+  })
+}
+
+test "an example changes only the page, which gets that number's ring from the key" with scenarios {
+  set_time_limit(120s)
+  options = each("", "-b -w 90", "-p A4", "-p 80x147 --margin 0")
+  with_tool(() => {
+    plain = run_command("a -m 2027-02 {options}")
+    run = run_command("b -m 2027-02 {options} -e 3")
+    expect run.stdout.replace("Example: number 3 is ringed on the page\n", "") == plain.stdout
+    for name in ["first", "second", "key", "key-continued"] {
+      expect read_file("b/{name}.svg") == read_file("a/{name}.svg")
+    }
+
+    third = each_between(saved("a/key.svg"), `class="answer"`, "/>")[2]
+    [upper, lower] = each_between(saved("b/page.svg"), `class="answer"`, "/>")
+      else panic("each picture has one ring")
+    expect upper == lower
+    if options == "-b -w 90" {
+      // Whole, this one would reach 8 units into the row of raindrops.
+      expect third.starts_with(` cx="605" cy="717" r="115.5"`)
+      expect [`"720.5,717 `, " 605,824.5 ", " 489.5,717 ", " 605,601.5 "].all(
+        at => upper.contains(at)
+      )
+    } else {
+      expect upper == third
+    }
+
+    expect drawings("b/page.svg") == drawings("a/page.svg")
+  })
+}
+
+test "a black-and-white page with an example has no other color" with scenarios {
+  options = each("", "-p A5 -l")
+  with_tool(() => {
+    expect run_command("menu -b -n 2 -e 2 {options}").exit_code == 0
+    file = saved("menu/page.svg").replace(`"`, "'")
+    paints = each_between(file, "fill='", "'") + each_between(file, "stroke='", "'")
+    expect Set.of(paints).keys().sorted().join(" ") == "#000000 #ffffff none"
+  })
+}
+
+test "a wrong example is refused ahead of a lack of room, and the folder is left alone"
+    with scenarios {
+  with_tool(() => {
+    expect run_command("menu -n 1").exit_code == 0
+    kept = saved("menu/page.svg")
+    for (options, reason) in [
+      ("-m 2027-02 -e 8", "--example must be from 1 to 7"),
+      ("-m 2027-02 -e 0", "--example must be from 1 to 7"),
+      ("-m 2027-02 -n 1 -e 1", "--example needs at least 2 differences"),
+      ("-m 2027-01 -n 40 -w 60 -b -e 41", "--example must be from 1 to 40"),
+      ("-e -1", "--example must be from 1 to 7"),
+      ("-e 1.5", "--example has to be an integer"),
+      ("-e two", "--example has to be an integer"),
+      ("-e 9223372036854775808", "--example"),
+      ("-e", "--example"),
+      ("-e 8 -p A5 -w 113", "at most 112 mm"),
+    ] {
+      run = run_command("menu {options}")
+      expect run.exit_code == 2 and run.stdout == "" and run.stderr.contains(reason)
+      expect saved("menu/page.svg") == kept
+    }
+
+    expect run_command("menu -w 2 -e 7") == run_command("menu -w 2")
+  })
+}

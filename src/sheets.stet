@@ -182,7 +182,7 @@ fn count_of_differences(puzzle: Puzzle) -> Text {
 }
 
 // Lists the differences, with how much of each shows on paper.
-pub fn answers(puzzle: Puzzle, edition: Edition) -> Text {
+pub fn answers(puzzle: Puzzle, edition: Edition, example_number: Int? = none) -> Text {
   var text = "{edition.label(puzzle.print)}: {count_of_differences(puzzle)} in the second picture\n"
   for at, difference in puzzle.differences {
     seen = difference.seen
@@ -191,5 +191,6 @@ pub fn answers(puzzle: Puzzle, edition: Edition) -> Text {
     text.add("{at + 1}. {difference.sentence} ({percent}% shows, {span} mm across)\n")
   }
 
+  if example_number is some(number) { text.add("Example: number {number} is ringed on the page\n") }
   text
 }
