@@ -1,6 +1,7 @@
 #!/usr/bin/env python3
 """Has a browser measure the sheets that $PROGRAM fits to paper, each as full as its street allows.
 
+It also measures pages with an example, on those papers and without one.
 An argument says how many seeds to try for each paper.
 """
 import html
@@ -32,16 +33,18 @@ MEASURE = """
 const MM = 96 / 25.4;
 function measure(sheet, font) {
   const paper = sheet.getBoundingClientRect();
-  const marks = [...sheet.querySelectorAll("text, circle, path, svg rect[fill=none]")].map(each => {
+  const printed = "text, circle, path, .answer, svg rect[fill=none]";
+  const marks = [...sheet.querySelectorAll(printed)].map(each => {
     each.style.fontFamily = font;
     const box = each.getBBox(), to = each.getScreenCTM();
-    const edge = each.matches("circle, path") ? each.getAttribute("stroke-width") / 2 : 0;
+    const edge = each.matches("circle, path, .answer") ? each.getAttribute("stroke-width") / 2 : 0;
     const corner = (x, y) => [(to.a * x + to.e - paper.x) / MM, (to.d * y + to.f - paper.y) / MM];
     return {
       tag: each.tagName,
       text: each.textContent,
       size: each.getAttribute("font-size") * to.a / MM,
       isOnPicture: each.parentNode.querySelector(":scope > svg") != null,
+      isRing: each.matches(".answer"),
       isNumber: each.matches("text[fill]"),
       box: [...corner(box.x - edge, box.y - edge),
             ...corner(box.x + box.width + edge, box.y + box.height + edge)],
@@ -66,9 +69,13 @@ def measure(files):
     return json.loads(html.unescape(re.search(r"<body>(.*)</body>", dom, re.S)[1]))
 
 
+def command_for(options):
+    return [os.environ["PROGRAM"], "menu", "-m", "2027-09", *options.split()]
+
+
 def make_fullest(options):
     """Returns the printed lines."""
-    command = [os.environ["PROGRAM"], "menu", "-m", "2027-09", *options.split(), "-n"]
+    command = [*command_for(options), "-n"]
     refusal = subprocess.run([*command, "99"], capture_output=True, text=True).stderr
     room = re.search(r"room for (\d+)", refusal)[1]
     return subprocess.check_output([*command, room], text=True).splitlines()
@@ -114,6 +121,42 @@ def check_paper(options, width, height, margin, key_sheets):
         assert [each > 70 - HAIR for each in picture_widths(keys[0])] == [True, True], where
         between = " This key is continued on the next sheet. " + heading
         assert " ".join(map(words, keys)).replace(between, " ") == heading + sentences, where
+    check_examples(f"{options} -n {len(answers)}", margin)
+
+
+def check_examples(options, margin):
+    """Tries the rings that reach furthest to each side, of those on the key that was last saved."""
+    found = re.findall(r'"answer" cx="(.*?)" cy="(.*?)" r="(.*?)"', Path("menu/key.svg").read_text())
+    rings = [tuple(map(float, each)) for each in found[: len(found) // 2]]
+    boxes = [(x - r - 3.5, y - r - 3.5, x + r + 3.5, y + r + 3.5) for x, y, r in rings]
+    outermost = [pick(boxes, key=lambda box: box[at]) for at, pick in enumerate([min, min, max, max])]
+    pages = [Path(f"example-{at}.svg") for at in range(4)]
+    for box, page in zip(outermost, pages):
+        subprocess.check_output(command_for(f"{options} -e {boxes.index(box) + 1}"))
+        Path("menu/page.svg").replace(page)
+    for font, sheets in zip(FONTS, measure(pages), strict=True):
+        for box, sheet in zip(outermost, sheets, strict=True):
+            check_example(sheet, box, margin, f"{options}, {box}, in {font or 'its own font'}")
+
+
+def check_example(sheet, on_key, margin, where):
+    """`on_key` is the box around the key's ring, in a picture's own units."""
+    width, height = sheet["size"]
+    rings = [each for each in sheet["marks"] if each["isRing"]]
+    pictures = [each for each in sheet["marks"] if each["tag"] == "rect"]
+    assert len(rings) == 2, where
+    for ring, picture in zip(rings, pictures, strict=True):
+        left, top, right, bottom = ring["box"]
+        assert min(left, top, width - right, height - bottom) > margin - HAIR, f"{ring}, {where}"
+        for other in sheet["marks"]:
+            if other["tag"] in ["text", "path", "rect"] and other is not picture:
+                assert not overlap(ring["box"], other["box"]), f"{ring} runs into {other}, {where}"
+        # It reaches no further than the key's, and as far within the picture.
+        unit = (picture["box"][2] - picture["box"][0]) / 1200
+        for at, (drawn, whole) in enumerate(zip(ring["box"], on_key)):
+            ends = [whole, min(max(whole, 0), [1200, 800][at % 2])]
+            low, high = sorted(picture["box"][at % 2] + unit * each for each in ends)
+            assert low - HAIR < drawn < high + HAIR, f"{ring} isn't the key's, {where}"
 
 
 if not shutil.which("chromium"):
@@ -123,3 +166,5 @@ if not shutil.which("chromium"):
 for at in range(int(sys.argv[1]) if len(sys.argv) > 1 else 1):
     for options, *paper in PAPERS:
         check_paper(f"{options} -s {at - 2**63}", *paper)
+    count = len(make_fullest(f"-s {at}")) - 1
+    check_examples(f"-s {at} -n {count}", 0)
