@@ -2,7 +2,7 @@
 import markup
 import ./key
 import ./puzzle { Puzzle }
-import ./rect { Rect }
+import ./rect { Rect, is_inside }
 import ./ring { Ring }
 import ./shape { picture_height, picture_width }
 
@@ -15,12 +15,27 @@ pub fn mark(puzzle: Puzzle, number: Int, first: Rect, second: Rect, free: Rect) 
 fn ring_of(puzzle: Puzzle, number: Int) -> Ring {
   require 1 <= number <= puzzle.differences.size
 
+  claim result == puzzle.differences[number - 1].seen.ring
+  claim every at in 0..puzzle.differences.size {
+    at == number - 1 or ring.never_meet(result, puzzle.differences[at].seen.ring)
+  }
+
   puzzle.differences[number - 1].seen.ring
 }
 
 // How far a ring may reach, in a picture's own units. It's the same for both pictures, so that the
 // ring doesn't look like another difference.
 fn room(first: Rect, second: Rect, free: Rect) -> Rect {
+  require first.width > 0 and 3 * first.height == 2 * first.width
+  require second.width == first.width and second.height == first.height
+  require first.left == second.left and first.bottom() <= second.top
+    or first.top == second.top and first.right() <= second.left
+  require free.left <= first.left and second.right() <= free.right()
+  require free.top <= first.top and second.bottom() <= free.bottom()
+
+  claim is_inside(Rect { left: 0, top: 0, width: 1200, height: 800 }, result)
+  claim keeps_clear(result, first, second, free) and keeps_clear(result, second, first, free)
+
   var left = first.left - free.left, right = free.right() - second.right()
   var above = first.top - free.top, below = free.bottom() - second.bottom()
   if first.left == second.left {
@@ -37,6 +52,23 @@ fn room(first: Rect, second: Rect, free: Rect) -> Rect {
     width: in_units(left, first) + picture_width + in_units(right, first),
     height: in_units(above, first) + picture_height + in_units(below, first),
   }
+}
+
+// Whether `reach`, around the picture in `own`, is in the free space and off the other picture.
+// Lengths on the sheet are multiplied by 1200, so that they're all whole numbers.
+spec fn keeps_clear(reach: Rect, own: Rect, other: Rect, free: Rect) -> Bool {
+  left = 1200 * own.left + reach.left * own.width
+  top = 1200 * own.top + reach.top * own.width
+  (right, bottom) = (left + reach.width * own.width, top + reach.height * own.width)
+  is_free = 1200 * free.left <= left
+    and 1200 * free.top <= top
+    and right <= 1200 * (free.left + free.width)
+    and bottom <= 1200 * (free.top + free.height)
+  is_off_other = right <= 1200 * other.left
+    or bottom <= 1200 * other.top
+    or 1200 * (other.left + other.width) <= left
+    or 1200 * (other.top + other.height) <= top
+  is_free and is_off_other
 }
 
 // A length on the sheet, in the units of the picture that's in this frame. It's rounded down.

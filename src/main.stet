@@ -65,6 +65,13 @@ fn paper_for(options: Options) -> Paper? {
 
 // Fails unless the puzzle will have that difference, and another one to find.
 fn example_for(options: Options) -> Int? {
+  claim succeeds == match options.example {
+    some(asked) => options.differences >= 2 and 1 <= asked <= options.differences
+    none => true
+  }
+
+  claim if succeeds { result == options.example }
+
   number = try options.example
   if options.differences == 1 {
     fail cli.invalid(
@@ -86,6 +93,9 @@ fn explain(no_room: NoRoom, print: Print) -> Text {
 }
 
 fn main() -> u8 {
+  claim before puzzle.make(_, _, _, _) { example_for returned _ }
+  claim before folder.save(_, _) { example_for returned _ }
+
   options = cli.read<Options>("umbrella") catch e { return cli.report(e) }
   chosen = paper_for(options) catch e { return cli.report(e) }
   example_number = example_for(options) catch e { return cli.report(e) }
