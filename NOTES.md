@@ -58,7 +58,8 @@ into the margins, against rule 10, or over the other picture. So it's flattened 
   is only continued if they don't fit with 70 mm pictures.
 - An example's ring is the key's, and may stick out of its picture. Where it would reach into the
   margins, the other picture, the question's line or the row of raindrops, it runs straight along
-  that edge instead. It's still closed, and has the same shape in both pictures.
+  that edge instead. It's still closed, and has the same shape in both pictures. If the picture
+  touches the margin, the flat side lies over its frame and a sliver of the street.
 - A fault in the paper's options is reported before an `--example` that the puzzle doesn't have.
 - "This month" is by UTC.
 - A run replaces the puzzle's files in its folder without asking, and touches no others. It resets

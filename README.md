@@ -13,6 +13,7 @@ small is replaced.
     tmp/umbrella tmp/may --month 2027-05 --differences 10
     tmp/umbrella tmp/small --black-and-white --width 90 --seed 2
     tmp/umbrella tmp/placemat --paper A3 --landscape
+    tmp/umbrella tmp/easy --example 3
 
 | Option | What it sets | Default |
 |-|-|-|
@@ -24,6 +25,7 @@ small is replaced.
 | `-p`, `--paper SIZE` | The paper for the page and the key: `A3`, `A4`, `A5`, `letter`, or a width and height from 1 to 2000 mm, as in `230x196` | sheets sized to the pictures |
 | `-l`, `--landscape` | Puts the paper's longer side across | as given |
 | `--margin MM` | The paper's blank border, on all four sides | 10 |
+| `-e`, `--example N` | The difference that's already ringed on the page | none |
 
 It prints the answers, with how much of each change shows, and saves four files in the folder:
 
@@ -46,6 +48,18 @@ that many makes a puzzle. A wrong option exits with 2, and a failure to save or 
 
 **A failed save may lose the puzzle that was in the folder,** because the old files are removed
 first. To get it back, run the command again with that puzzle's options.
+
+### Giving an example
+
+With `--example 3`, both of the page's pictures have the key's ring around difference 3, without its
+number. The first raindrop is filled in, the question ends with "One is ringed for you!", and a line
+after the printed answers says so. The puzzle and the other files are the same as without it.
+
+The page has less room around its pictures than the key has. So a ring near a picture's edge gets a
+flat side, where it would otherwise reach the margins, the other picture, the question or the raindrops.
+
+It exits with 2, and leaves the folder alone, unless the number is from 1 to the number of differences
+and there are at least two. That's checked before it looks for a puzzle.
 
 ### Fitting your paper
 
@@ -100,6 +114,14 @@ the measuring and the SVG files both use those paints is only tested.
 - The key's sheets together have a place for each number once, in order. That the right sentence is
   written there is only tested.
 
+**Proved,** of an example:
+- Its number is accepted just when it's from 1 to the number of differences, and there are at least
+  two. No puzzle is looked for or saved until it has been.
+- The ring that's chosen is the one at that place in the puzzle's list, and meets no other's.
+- The room that's worked out for the ring holds the whole of its picture, none of the other one, and
+  nothing beyond the free space that's given. That this space is inside the margins and clear of the
+  words and raindrops, and that the ring is drawn within its room, is only tested.
+
 The proofs stop at the puzzle's shapes, rings and sentences, and at their places on paper. They don't
 cover writing those as SVG or as printed answers, and they don't say that a puzzle will be found, or
 that its key will fit on two sheets.
@@ -125,6 +147,8 @@ differ inside every ring and nowhere else. It's proved that no puzzle skips this
 - With `--paper`, nothing on a sheet reaches into the margins, type is at least 2.5 mm apart from the
   numbers on the pictures, and words run into nothing. The page's pictures measure the width on its
   label, and the puzzle is the one that this width makes without `--paper`.
+- An example's ring is drawn where the key has that number, in both pictures, and is the key's apart
+  from any flat side. It changes no other file, and leaves the page's size, label and pictures alone.
 - With the default margin, one sheet of A3, A4 or letter holds a street's 60 longest sentences, and
   A5 its 7 longest. The fullest puzzle that's been seen has 34. On the smallest papers, two sheets
   hold more than any puzzle that's been seen there. If they ever didn't, the run would stop with an
@@ -133,4 +157,5 @@ differ inside every ring and nowhere else. It's proved that no puzzle skips this
 `test/browser.py` has Chromium draw the two pictures and the key, and checks the count, the rings,
 the sizes and the inks against its pixels. It also checks that long labels lie whole on their sheets,
 in several fonts. `test/paper.py` has it measure every mark on the page and the key for seven papers,
-in those fonts. Both are skipped where there's no Chromium.
+in those fonts, and the outermost examples on those papers and without one. Both are skipped where
+there's no Chromium.
