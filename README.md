@@ -85,49 +85,49 @@ It exits with 2, and leaves the folder alone, for the first of these: a malforme
 
 ## What's proved, and what's tested
 
+The proofs are about the puzzle's shapes, rings and sentences, and the places that are worked out for
+them on paper. Reading the options and passing them on, drawing the SVG files and printing the answers
+are only tested. It isn't proved that a puzzle will be found, or that its key will fit on two sheets.
+
 **Proved,** of every puzzle that's made:
 - It lists exactly as many differences as were asked for, from left to right by their rings' centers.
 - The first picture is the street. The second is that street with the listed changes and no others.
-  Each listed part really has other shapes, and none is listed twice.
-- Each sentence is its part's name, and then the words that come with the change that was made.
-  That those names and words are true of the drawing is only tested.
+  Each change alters its part's shapes, and no part is listed twice.
+- Each sentence is made of the changed part's name and the words for that change. That those names
+  and words are true of the drawing is only tested.
+- For black and white, every paint becomes pure black or pure white. That the measuring and the SVG
+  files both use those paints is only tested.
 
 **Proved too,** because each change is checked before it's kept:
 - No two rings share a point, even counting the width of their lines.
-- The key's margins have room for the rings, so one on the first picture can't meet one on the
-  second, or run off the side of the sheet.
-- Each difference was measured as one place, with at least half of it showing, and with what shows
-  at least 4 mm across and 6 mm² in area (3 mm² in black and white). The measuring is only tested.
+- A ring sticks out of its picture only a little. On a key made without `--paper`, it can't meet a
+  ring on the other picture, or run off the side of the sheet. With `--paper`, that's only tested.
+- Each difference was measured as being in one place, with at least half of it showing. What shows
+  was at least 4 mm across and 6 mm² in area (3 mm² in black and white). The measuring is only tested.
 
-It's also proved that a black-and-white page turns every paint into pure black or pure white. That
-the measuring and the SVG files both use those paints is only tested.
-
-**Proved,** of the layout on any paper:
+**Proved,** of the layout with `--paper`:
 - The greatest width fits, no greater one does in either arrangement, and a tie goes to stacked.
-  Paper is too small just when 80 mm pictures fit in neither.
+  Paper is called too small if 80 mm pictures fit in neither, and only then.
 - The page's two pictures have the width that's asked for, are 3 wide to 2 high, and are 5 mm apart,
   with the first on top or on the left. They, and the spaces above and below them, are centered
   inside the margins. That the words and raindrops keep to those spaces is only tested.
-- The key's pictures are at least 70 mm wide. They, with borders for their rings, and each sentence
-  have places that don't overlap, inside the space that's given for them. That this space is under
-  the heading and inside the margins, and that words keep to their places, is only tested.
+- On the key, each picture and each sentence has a place of its own, and no two places overlap. A
+  picture's place has room for one 70 mm wide, with a border. That these places are under the heading
+  and inside the margins, and that the pictures, rings and words keep to them, is only tested.
 - The key's sheets together have a place for each number once, in order. That the right sentence is
   written there is only tested.
 
 **Proved,** of an example:
-- Its number is accepted just when it's from 1 to the number of differences, and there are at least
-  two. No puzzle is looked for or saved until it has been.
-- The ring that's chosen is the one at that place in the puzzle's list, and meets no other's.
-- The room that's worked out for the ring holds the whole of its picture, none of the other one, and
-  nothing beyond the free space that's given. That this space is inside the margins and clear of the
-  words and raindrops, and that the ring is drawn within its room, is only tested.
+- Its number is accepted if it's from 1 to the number of differences and there are at least two, and
+  only then. That's checked before a puzzle is looked for or saved.
+- The ring that's chosen belongs to the difference with that number, and meets no other's ring.
+- The room that's worked out for the ring holds its whole picture, and none of the other one. It
+  stays within the space that the page sets aside for both. That this space is inside the margins and
+  clear of the words and raindrops, and that the ring keeps to its room, is only tested.
 
-The proofs stop at the puzzle's shapes, rings and sentences, and at their places on paper. They don't
-cover writing those as SVG or as printed answers, and they don't say that a puzzle will be found, or
-that its key will fit on two sheets.
-
-**Checked on every run,** before anything is saved: both pictures are painted whole, and have to
-differ inside every ring and nowhere else. It's proved that no puzzle skips this check.
+**Checked on every run,** before anything is saved: the program paints both pictures for itself, and
+stops with an error unless they differ inside every ring and nowhere else. It's proved that no puzzle
+skips this check. It looks at the shapes, and not at the SVG files.
 
 **Only tested:**
 - A puzzle is found at the usual sizes. A refusal comes only after ten tries, its number is the best
