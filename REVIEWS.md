@@ -35,3 +35,69 @@ None of these breaks a written rule.
 3. **The example's flat ring,** which is the open question in NOTES.md. For one of the flattest, see
    `-m 2030-02 -s 378 -b -p 251x135 --margin 3 -e 1`. It's still closed around the cat, but it's
    shaped like a D, and in black and white its flat side looks like part of the frame.
+
+## 2027-01-07, second review, at f6a7091
+**Three bugs were found.** The first can make a printed puzzle unfair, and the other two are small.
+
+### Bugs
+1. **Printed from Chromium at 100%, a page that was fitted to paper comes out too small.**
+   - Input: `menu -m 2027-03 -p A5`. Open `page.svg` in Chromium, and print it on A5 at a scale of
+     100%, leaving the margins at the browser's default.
+   - Right answer: pictures 112 mm wide, as the label says (rule 11 in NOTES.md), with every
+     difference at least 4 mm across (rule 3). README.md asks only for printing at 100%, and
+     `--paper` was added so that printing wouldn't shrink the differences.
+   - What happened: the pictures were 97 mm wide, with no warning. Number 7, the missing attic
+     window, is then 3.7 mm across. A4 gave 161 mm for 177, and letter 149 for 164. In landscape, A3,
+     A4 and A5 shrank too, and each took a second sheet. With the browser's margins set to none,
+     every size was right, on one sheet.
+   - This was measured in PDFs from headless Chromium 156, and not through its print dialog. The
+     paper and the scale were set by DevTools' `Page.printToPDF`. For letter, plain
+     `chromium --headless --print-to-pdf` shows it too.
+2. **A folder whose name ends in `/.` is refused.**
+   - Input: `menu/. -m 2027-03`, whether or not `menu` exists. `./.` and `"$PWD/."` do the same.
+   - Right answer: the puzzle is saved in `menu`, as it is for `menu/` and `menu/./`. They're all the
+     same folder, and `.` alone works too.
+   - What happened: it exited with 3 and saved nothing, though it did create a missing folder. An old
+     puzzle there was kept. The message doesn't name the folder: `umbrella: "(an invalid path, such
+     as one with a name that's empty, . or .., or contains a slash)": the path or the operation is
+     invalid`.
+3. **Without `--paper`, a ring can run into the key's heading.**
+   - Input: `menu -m 2029-02 -s 13 -w 112 -n 12`, or at the usual size, `menu -m 2027-02 -s 41`.
+   - Right answer: the ring is clear of the heading. NOTES.md says "Words never run into each other,
+     a picture or a ring". The ticket for `--paper` asked that only of its own sheets, so if NOTES.md
+     means no more, it's that line that's wrong.
+   - What happened: in `key.svg`, a ring in the sky covers the tip of the y in "February", by about
+     0.1 mm. The heading can still be read. It was on 2 keys of 3,500, in Liberation Sans, which
+     stands in for Arial.
+
+### What was tried
+These are places where the first review didn't look.
+- Printing to PDF on each named paper, and measuring the pictures there.
+- Rule 9, against the programs that were built from earlier commits. For 500 random sets of options,
+  all that's saved and printed was the same as before `--paper` and before `--example`, and so were
+  500 more on paper. The 413 that made a puzzle before the ten tries kept it, apart from the label.
+- 3,500 puzzles without `--paper`. No two months or seeds shared a street, each puzzle changed an
+  umbrella, and no number on a key had to move in over its difference.
+- How much shows, which Chromium measured with and without what stands in front, for 881 of their
+  most hidden differences. Two came to under half, at 45% and 48%, counting the nudged edges that
+  NOTES.md leaves out.
+- 240 of the fullest puzzles on the smallest and narrowest papers, with the longest seeds and an
+  example. None panicked, and 178 continued their keys.
+- README.md's 20 differences at 120 mm, 12 at 90 and 7 at 80, on 200 streets each. All fitted.
+- 600 real runs that were sent a signal at a random moment, over a puzzle with a continued key, and
+  one that met a limit on file size. No folder mixed two puzzles or held a part of a sheet, and after
+  a signal the next run cleared up.
+- Options before the folder, joined or given twice, and folders named through `..`, `.` and links.
+
+Nothing was printed on real paper, and no viewer but Chromium was tried.
+
+### For the owner to decide
+The first review's three questions are still open. Neither of these breaks a written rule.
+
+1. **Should the boy and the toddler look different?** Only height tells them apart, and people at the
+   back are drawn smaller. So in 31 of the 120 months from 2027, the toddler is the taller one on the
+   page. `-m 2027-10` says "4. The boy's hat is missing", where both wear top hats and the boy is the
+   smaller child. The key's ring settles it, but the printed answers alone don't.
+2. **Should all that a sentence says have to show?** `-m 2029-09 -s 46 -w 150 -n 16` says "3. The
+   second house's door is arched, with no window", but an umbrella hides nearly all of the arch. A
+   child can only see that the window has gone. This is the difference that measured 45% above.
