@@ -1,17 +1,22 @@
 #!/usr/bin/env python3
-"""Has Chromium print $PROGRAM's sheets to PDF, at 100% with its default margins, and measures them."""
+"""Has Chromium print $PROGRAM's sheets to PDF, at 100% with its default margins, and measures them.
+
+An argument says how many papers and widths to draw at random.
+"""
 import base64
 import json
 import os
+import random
 import re
 import shutil
 import subprocess
 import sys
 import zlib
 from pathlib import Path
+from xml.etree import ElementTree
 
 # In millimeters, as a printer has them.
-A4, A5, LETTER = (210, 297), (148, 210), (215.9, 279.4)
+PAPERS = {"A3": (297, 420), "A4": (210, 297), "A5": (148, 210), "letter": (215.9, 279.4)}
 TOLERANCE = 0.5
 POINT = 25.4 / 72
 
@@ -94,17 +99,62 @@ def is_near(measured, expected):
 
 
 def make(options):
-    """Returns the width on the label."""
+    """Returns the width on the label, and the files that are meant for printing."""
     printed = subprocess.check_output([os.environ["PROGRAM"], "menu", *options.split()], text=True)
-    return int(re.search(r"(\d+) mm", printed)[1])
+    files = [each for each in Path("menu").iterdir() if each.stem not in ["first", "second"]]
+    return int(re.search(r"(\d+) mm", printed)[1]), sorted(files)
 
 
-def check_page(browser, options, paper, width):
-    assert make(options) == width, options
-    pdf = browser.print(Path("menu/page.svg"), paper)
-    pictures = [box[2] for size, box in rectangles(pdf) if size == (1200, 800)]
-    assert is_near(pictures, [width, width]), f"{options} prints pictures of {pictures} mm, for {width}"
-    assert pdf.count(b"/MediaBox") == 1, f"{options} takes more than one sheet"
+def sizes(file):
+    """Returns a sheet's size in millimeters, and in its own units."""
+    root = ElementTree.parse(file).getroot()
+    in_mm = [float(root.get(name).removesuffix("mm")) for name in ["width", "height"]]
+    return in_mm, tuple(map(float, root.get("viewBox").split()[2:]))
+
+
+def check_print(browser, file, paper, labeled, where):
+    """Checks that it's at full size on one sheet. Returns how far it is from each of the paper's edges."""
+    pdf = browser.print(file, paper)
+    assert pdf.count(b"/MediaBox") == 1, f"it takes more than one sheet, {where}"
+    in_mm, in_units = sizes(file)
+    drawn = rectangles(pdf)
+    [(left, top, width, height)] = [box for size, box in drawn if size == in_units]
+    assert is_near([width, height], in_mm), f"{in_mm} prints as {[width, height]}, {where}"
+    if file.stem == "page":
+        pictures = [box[2] for size, box in drawn if size == (1200, 800)]
+        assert is_near(pictures, [labeled] * 2), f"{labeled} mm prints as {pictures}, {where}"
+    return [left, top, paper[0] - left - width, paper[1] - top - height]
+
+
+def check_fitted(browser, options, paper, sheets=2):
+    """Each sheet covers the paper, so its only margins are its own, which paper.py measures."""
+    labeled, files = make(options)
+    assert len(files) == sheets, f"{options} saves {files}"
+    for file in files:
+        where = f"{file.name} of {options}"
+        added = check_print(browser, file, paper, labeled, where)
+        assert is_near(added, [0] * 4), f"margins of {added} are added, {where}"
+
+
+def check_plain(browser, options):
+    """Tries each sheet on the least paper that's allowed, and on each named one that's no less."""
+    labeled, files = make(options)
+    for file in files:
+        least = [side + 10 for side in sizes(file)[0]]
+        named = [paper[::turn] for paper in PAPERS.values() for turn in [1, -1]]
+        for paper in [least, *(each for each in named if each[0] >= least[0] and each[1] >= least[1])]:
+            where = f"{file.name} of {options}, on {paper}"
+            margins = check_print(browser, file, paper, labeled, where)
+            assert min(margins) >= 5 - TOLERANCE, f"the margins are {margins}, {where}"
+
+
+def check_drawn(browser, seed):
+    rng = random.Random(seed)
+    puzzle = f"-m 2027-09 -s {seed} -n {rng.randint(2, 4)} {rng.choice(['', '-b', '-e 1'])}"
+    margin, most = rng.randint(0, 25), rng.choice([300, 2000])
+    paper = [rng.randint(least + 2 * margin, most) for least in rng.choice([(80, 147), (165, 89)])]
+    check_fitted(browser, f"{puzzle} -p {paper[0]}x{paper[1]} --margin {margin}", paper)
+    check_plain(browser, f"{puzzle} -w {rng.randint(60, most // 2)}")
 
 
 if not shutil.which("chromium"):
@@ -112,8 +162,11 @@ if not shutil.which("chromium"):
     sys.exit(0)
 
 with Browser() as browser:
-    check_page(browser, "-m 2027-03 -p A5", A5, 112)
-    check_page(browser, "-m 2027-03 -p A4", A4, 177)
-    check_page(browser, "-m 2027-03 -p letter", LETTER, 164)
-    check_page(browser, "-m 2027-03 -p A5 -l", A5[::-1], 92)
-    check_page(browser, "-m 2027-03", A5, 120)
+    for name, paper in PAPERS.items():
+        check_fitted(browser, f"-m 2027-03 -p {name}", paper)
+        check_fitted(browser, f"-m 2027-03 -p {name} -l", paper[::-1])
+    check_fitted(browser, "-m 2027-03 -n 10 -p 80x147 --margin 0", (80, 147), sheets=3)
+    check_fitted(browser, "-m 2027-03 -p 2000x2000 --margin 0", (2000, 2000))
+    check_plain(browser, "-m 2027-03")
+    for seed in range(int(sys.argv[1]) if len(sys.argv) > 1 else 6):
+        check_drawn(browser, seed)
