@@ -49,6 +49,21 @@ that many makes a puzzle. A wrong option exits with 2, and a failure to save or 
 **A failed save may lose the puzzle that was in the folder,** because the old files are removed
 first. To get it back, run the command again with that puzzle's options.
 
+### Printing
+
+Open `page.svg` and `key.svg` in a browser, and print them at a scale of 100%, with the margins left
+at their default. Each file tells the browser what margins to use.
+
+- With `--paper`, print on that paper. Each comes out at full size on one sheet, with only the margins
+  that you asked for.
+- Without it, use paper that's at least 10 mm wider and 10 mm taller than the file. Each then comes out
+  at full size on one sheet, 5 mm or more from the edges. By default the page is 130 by 199 mm, which
+  fits on A5, and the key is 130 by 239 mm, which needs A4 or letter.
+
+On smaller paper, the browser shrinks a sheet or splits it, without a warning. Only Chromium has been
+tried, printing to PDF, and another viewer or a printer may scale a sheet. **So check your first print
+by holding a ruler to one of the page's pictures.** It should be as wide as the label says.
+
 ### Giving an example
 
 With `--example 3`, both of the page's pictures have the key's ring around difference 3, without its
@@ -157,5 +172,6 @@ skips this check. It looks at the shapes, and not at the SVG files.
 `test/browser.py` has Chromium draw the two pictures and the key, and checks the count, the rings,
 the sizes and the inks against its pixels. It also checks that long labels lie whole on their sheets,
 in several fonts. `test/paper.py` has it measure every mark on the page and the key for seven papers,
-in those fonts, and the outermost examples on those papers and without one. Both are skipped where
-there's no Chromium.
+in those fonts, and the outermost examples on those papers and without one. `test/printing.py` has it
+print the page and the key to PDF, with and without `--paper`, and checks their size, their margins
+and that each takes one sheet, to within 0.5 mm. All three are skipped where there's no Chromium.

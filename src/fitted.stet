@@ -143,5 +143,6 @@ fn placed(x: Int, y: Int, scale: F64, drawing: Html) -> Html {
 
 fn sheet(title: Str, on: Paper, inks: Inks, body: [Html]) -> Text {
   (width, height) = (per_mm * on.size.width, per_mm * on.size.height)
-  svg.document(title, width, height, 1.0 / F64(per_mm), sheets.lettered(inks, "{body}"))
+  contents = sheets.lettered(inks, "{body}")
+  svg.document(title, :paper_of_its_size, width, height, 1.0 / F64(per_mm), contents)
 }

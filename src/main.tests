@@ -382,6 +382,53 @@ test "the page is the size of the paper" with scenarios {
   })
 }
 
+fn styles(name: Str) -> List<Text> {
+  each_between(saved("menu/{name}.svg"), "<style>", "</style>")
+}
+
+// test/printing.py has a browser print them.
+test "the page and the key tell a browser how to print them, and the two pictures don't"
+    with scenarios {
+  set_time_limit(120s)
+  with_tool(() => {
+    expect run_command("menu -m 2027-03 -p A5").stdout == """
+      March 2027, 112 mm, color: 7 differences in the second picture
+      1. The first house's door is arched, with no window. (92% shows, 5 mm across)
+      2. The man's hat is a rain hat. (100% shows, 7 mm across)
+      3. The cafe's chimney blows its smoke the other way. (100% shows, 11 mm across)
+      4. The girl's umbrella is missing. (95% shows, 15 mm across)
+      5. A cloud is smaller. (100% shows, 14 mm across)
+      6. The duck is smaller. (100% shows, 8 mm across)
+      7. The fourth house's attic window is missing. (100% shows, 4 mm across)
+      Paper: 148 x 210 mm, pictures stacked
+
+      """
+
+    expect styles("page") == [`@page { margin: 0; size: 148mm 210mm }`]
+    expect styles("key") == styles("page") and styles("first") + styles("second") == []
+
+    expect run_command("menu -m 2027-03 -p A5 -l").stdout == """
+      March 2027, 92 mm, color: 7 differences in the second picture
+      1. A bird is bigger. (100% shows, 9 mm across)
+      2. The dog faces the other way. (100% shows, 8 mm across)
+      3. The cafe's roof is pointed. (95% shows, 18 mm across)
+      4. The girl's umbrella is missing. (95% shows, 12 mm across)
+      5. The duck is bigger. (100% shows, 9 mm across)
+      6. The toddler's hat is a top hat. (100% shows, 5 mm across)
+      7. A flower box on the fourth house is missing. (100% shows, 5 mm across)
+      Paper: 210 x 148 mm, pictures side by side
+
+      """
+
+    expect styles("page") == [`@page { margin: 0; size: 210mm 148mm }`]
+    expect styles("key") == styles("page")
+
+    expect run_command("menu -n 1").exit_code == 0
+    expect styles("page") == [`@page { margin: 5mm }`]
+    expect styles("key") == styles("page") and styles("first") + styles("second") == []
+  })
+}
+
 test "a continued key's extra sheet goes with the next save, on paper or not" with scenarios {
   set_time_limit(120s)
   options = each("", "-p A4")

@@ -165,7 +165,7 @@ fn sheet(puzzle: Puzzle, title: Str, subtitle: Str, body: [Html], height: Int) -
     <g font-weight="bold">{centered(title, 84, 64)}</g>
     {centered(subtitle, subtitle_y, 36)}{body}
     """)
-  svg.document(title, sheet_width, height, puzzle.print.unit_mm(), contents)
+  svg.document(title, :larger_paper, sheet_width, height, puzzle.print.unit_mm(), contents)
 }
 
 // Gives the words in `body` their font and their ink.

@@ -37,14 +37,38 @@ pub fn picture(shapes: [Shape], inks: Inks, x: Int, y: Int) -> Html {
     """
 }
 
+// Where a file is meant to go.
+pub type Destination = another_document | larger_paper | paper_of_its_size
+
+// Unless it's told otherwise, a browser prints with wide margins, and shrinks a sheet to fit them.
+fn print_style(destination: Destination, width_mm: F64, height_mm: F64) -> Html {
+  match destination {
+    :another_document => ""
+    // Printers can't reach nearer to the edge than this.
+    :larger_paper => "<style>@page \{ margin: 5mm }</style>\n"
+    // With its size, a sheet can't spill off paper that's a hair smaller, as real letter paper is.
+    // Html allows no data in a style, but these are only numbers.
+    :paper_of_its_size =>
+      markup.any_html("<style>@page \{ margin: 0; size: {width_mm}mm {height_mm}mm }</style>\n")
+  }
+}
+
 // A whole file, which is `width` by `height` units that each print as `in_mm` millimeters.
-pub fn document(title: Str, width: Int, height: Int, in_mm: F64, body: Html) -> Text {
+pub fn document(
+  title: Str,
+  destination: Destination,
+  width: Int,
+  height: Int,
+  in_mm: F64,
+  body: Html,
+) -> Text {
   (paper_width, paper_height) =
     ((F64(width) * in_mm).round_to(3), (F64(height) * in_mm).round_to(3))
+  style = print_style(destination, paper_width, paper_height)
   file: Html = """
     <svg xmlns="http://www.w3.org/2000/svg" width="{paper_width}mm" height="{paper_height}mm" viewBox="0 0 {width} {height}">
     <title>{title}</title>
-    <rect width="{width}" height="{height}" fill="#ffffff"/>
+    {style}<rect width="{width}" height="{height}" fill="#ffffff"/>
     {body}</svg>
 
     """
@@ -52,5 +76,6 @@ pub fn document(title: Str, width: Int, height: Int, in_mm: F64, body: Html) -> 
 }
 
 pub fn picture_file(title: Str, shapes: [Shape], print: Print) -> Text {
-  document(title, picture_width, picture_height, print.unit_mm(), picture(shapes, print.inks, 0, 0))
+  body = picture(shapes, print.inks, 0, 0)
+  document(title, :another_document, picture_width, picture_height, print.unit_mm(), body)
 }

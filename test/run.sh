@@ -13,11 +13,12 @@ done
 [ "$(sort -u streets | wc -l)" -eq 12 ]
 
 # These menus may be in print, so their pictures, rings and sentences have to stay as they are. Each
-# is a fairly tight fit. The sum is of all that's saved and printed, apart from the labels.
+# is a fairly tight fit. The sum is of all that's saved and printed, apart from the labels and
+# the line that tells a browser how to print.
 for month in 2027-01 2027-02 2027-04 2027-10 2028-01 2028-04 2028-10; do
   for options in "-w 70 -b" "-w 90 -n 12" "-n 18"; do
     "$PROGRAM" printed --month $month $options > answers
-    cat answers printed/*.svg | grep -v '[a-z] 202[78]' >> in-print
+    cat answers printed/*.svg | grep -v -e '[a-z] 202[78]' -e '^<style>@page ' >> in-print
   done
 done
 [ "$(cksum < in-print)" = "2983013696 13637447" ]
