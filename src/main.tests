@@ -246,6 +246,54 @@ test "a wrong option exits with 2, and a folder that can't be made with 3" with 
   })
 }
 
+test "a folder that ends in /. is the same folder, whether or not it exists yet" with scenarios {
+  set_time_limit(120s)
+  (named, plainly) = each(
+    ("menu/.", "menu"),
+    ("menu/./.", "menu"),
+    ("menu//.", "menu"),
+    ("cafe/./menu/.", "cafe/menu"),
+    ("./.", "."),
+  )
+  with_tool(() => {
+    expect run_command("{named} -m 2027-03 -n 2 -b") == CommandResult {
+      stdout: """
+        March 2027, 120 mm, black and white: 2 differences in the second picture
+        1. The girl's umbrella is missing. (86% shows, 16 mm across)
+        2. The duck is smaller. (100% shows, 8 mm across)
+
+        """,
+    }
+
+    expect saved("{plainly}/key.svg").contains("black and white: 2 differences")
+
+    expect run_command("{named} -m 2027-03").stdout == """
+      March 2027, 120 mm, color: 7 differences in the second picture
+      1. The first house's door is arched, with no window. (91% shows, 6 mm across)
+      2. The man's hat is missing. (100% shows, 6 mm across)
+      3. The cafe's chimney blows its smoke the other way. (100% shows, 12 mm across)
+      4. The girl's umbrella is missing. (95% shows, 16 mm across)
+      5. The duck is smaller. (100% shows, 8 mm across)
+      6. The grandma's bag is bigger. (99% shows, 5 mm across)
+      7. A window of the fourth house is a diamond. (98% shows, 6 mm across)
+
+      """
+
+    expect run_command("other -m 2027-03").exit_code == 0
+    for name in ["first", "second", "page", "key"] {
+      expect saved("{plainly}/{name}.svg") == saved("other/{name}.svg")
+    }
+  })
+}
+
+test "a file that's named with /. is refused by name, and left alone" with scenarios {
+  with_tool(() => {
+    run = run_command("a-file/. -m 2027-03")
+    expect run.exit_code == 3 and run.stdout == "" and run.stderr.contains("a-file")
+    expect saved("a-file") == ""
+  })
+}
+
 test "two runs into one folder act as if one ran after the other" with scenarios {
   set_time_limit(120s)
   with_tool(() => check_concurrent("menu -n 1 -s 1", "menu -n 1 -s 2"))
