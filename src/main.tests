@@ -1,5 +1,6 @@
 // These tests run the real main on a simulated machine, where it's March 2027.
 import server/scenarios { CommandResult, check_concurrent, read_file, run_command }
+import ./printout
 
 fn with_tool(scene: fn()) {
   scenarios.run(main, autostart: false, files: [("a-file", "")], scene)
@@ -178,6 +179,45 @@ test "the page states the count, and the key rings and names each difference" wi
     expect key.count(`class="answer"`) == 2 * 3
     expect each_between(key, "font-size='34'>", "<")
       == run.stdout.lines()[1..].map(answer => "{answer[3..].cut_text(" (").0}")
+  })
+}
+
+test "a ring around a high cloud is clear of the y in the key's February" with scenarios {
+  set_time_limit(120s)
+  with_tool(() => {
+    expect run_command("a -m 2027-02 -s 41").stdout == """
+      February 2027, seed 41, 120 mm, color: 7 differences in the second picture
+      1. The duck faces the other way. (100% shows, 9 mm across)
+      2. A cloud is smaller. (100% shows, 15 mm across)
+      3. A puddle is bigger. (93% shows, 15 mm across)
+      4. The woman's umbrella has stripes. (100% shows, 12 mm across)
+      5. The man's hat is missing. (100% shows, 5 mm across)
+      6. A window of the fifth house is a diamond. (97% shows, 6 mm across)
+      7. The cat is missing. (88% shows, 7 mm across)
+
+      """
+
+    expect run_command("b -m 2029-02 -s 13 -w 112 -n 12").stdout == """
+      February 2029, seed 13, 112 mm, color: 12 differences in the second picture
+      1. The cat is turned around. (94% shows, 7 mm across)
+      2. The grandma's bag is bigger. (93% shows, 7 mm across)
+      3. A puddle is missing. (97% shows, 10 mm across)
+      4. A cloud is smaller. (94% shows, 14 mm across)
+      5. A window of the cafe is a diamond. (95% shows, 5 mm across)
+      6. The third house's chimney is missing. (51% shows, 6 mm across)
+      7. The toy boat sails the other way. (100% shows, 8 mm across)
+      8. A flower box on the fourth house is missing. (100% shows, 6 mm across)
+      9. The duck is smaller. (100% shows, 8 mm across)
+      10. The toddler's umbrella has a pointed top. (100% shows, 10 mm across)
+      11. The grandpa's hat is missing. (100% shows, 4 mm across)
+      12. The fifth house's roof has a flat top. (98% shows, 21 mm across)
+
+      """
+
+    for folder in ["a", "b"] {
+      key = printout.read(saved("{folder}/key.svg"))
+      expect key.words().starts_with("Answers February") and key.words_on_rings() == []
+    }
   })
 }
 

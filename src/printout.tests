@@ -62,7 +62,7 @@ fn Frame.read(self, tag: Str) -> Mark? {
 
 // A picture's text is the points of its polygons, and a badge's is its number.
 pub fn read(file: Str) -> Printout {
-  tags = file.replace(`"`, "'").lines().map(line => "{line}")
+  tags = file.replace(`"`, "'").replace("><", ">\n<").lines().map(line => "{line}")
   root = tags.first_where(tag => tag.starts_with("<svg xmlns")) else panic("it's an SVG file")
   (width, height) = (number(root, "width='", "mm"), number(root, "height='", "mm"))
   var frames: List<Frame> = [Frame { x: 0, y: 0, unit: width / number(root, "'0 0 ", " ") }]
@@ -74,7 +74,7 @@ pub fn read(file: Str) -> Printout {
       frames.push(Frame {
         x: frame.x + frame.unit * number(shift, "(", " "),
         y: frame.y + frame.unit * number(shift, " ", ")"),
-        unit: frame.unit * number(tag, "scale(", ")"),
+        unit: frame.unit * if tag.contains("scale(") { number(tag, "scale(", ")") } else { 1.0 },
       })
     } else if tag.starts_with("<g ") {
       frames.push(frame)
@@ -102,6 +102,12 @@ pub fn Printout.words(self) -> Text { @all(:words).map(each => each.text).join("
 pub fn Mark.overlaps(self, other: Mark) -> Bool {
   min(@right, other.right) - max(@left, other.left) > hair
     and min(@bottom, other.bottom) - max(@top, other.top) > hair
+}
+
+// The lines of type that reach into the box around a ring or a number.
+pub fn Printout.words_on_rings(self) -> List<Text> {
+  rings = @all(:ring) + @all(:badge)
+  @all(:words).filter(line => rings.any(each => each.overlaps(line))).map(line => line.text)
 }
 
 // The position of the picture that this mark is, or is drawn on. A sentence's badge follows words.
