@@ -251,3 +251,34 @@ test "on any paper, the key is whole, and names every difference once" (
   name = if rng.chance(0.5) { "Hat" } else { "The second house's chimney's hat number" }
   _ = check_key(hats(count, on.greatest_width, inks, name), edition, on)
 }
+
+// The smallest shows at 80 mm, and the ring around the largest sticks out as far as any may.
+type SquareSide = Int where 70 <= it <= 147
+
+// Three squares along the top of the picture, and three along its foot.
+fn squares_by_the_words(side: SquareSide, edit rng: random.Rng, print: Print) -> Puzzle {
+  (size, first_x) = (F64(side), F64(rng.between(10, 440)))
+  blocks = List.filled_by(6, at => {
+    (x, y) = (first_x + F64(300 * (at % 3)), if at < 3 { 0.0 } else { 800.0 - size })
+    Part("hat", "A hat", [flat(:navy, rectangle(x, y, x + size, y + size))]).removable()
+  })
+
+  puzzle.make(blocks, 6, print, edit rng)
+}
+
+test "with or without paper, the key's words are clear of every ring and number" (
+  side: SquareSide,
+  seed: Int,
+  edition: Edition,
+  inks: Inks,
+) {
+  set_time_limit(120s)
+  var rng = random.new(seed)
+  on = some_paper(edit rng)
+  made = squares_by_the_words(side, edit rng, Print { width: on.greatest_width, inks })
+  for file in sheets.all(made, edition) + all(made, edition, on) {
+    if file.file_name.starts_with("key") {
+      expect printout.read(file.contents).words_on_rings() == []
+    }
+  }
+}

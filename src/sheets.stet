@@ -18,6 +18,11 @@ const sheet_width = picture_width + 2 * margin
 const subtitle_y = 140
 const first_top = 190
 const key_second_top = first_top + picture_height + 2 * margin
+const key_list_y = key_second_top + picture_height + margin + 30
+const key_list_size = 34
+
+// The tails of a subtitle's letters reach less than this far under its line.
+const tail_depth = 10
 
 // Only some keys have this sheet.
 pub const continued_name = "key-continued.svg"
@@ -50,7 +55,7 @@ fn puzzle_page(puzzle: Puzzle, edition: Edition, example_number: Int? = none) ->
   var body = pictures(puzzle, second_top)
   if example_number is some(number) {
     first = Rect { left: margin, top: first_top, width: picture_width, height: picture_height }
-    free_top = subtitle_y + 10  // This is under the tails of the question's letters.
+    free_top = subtitle_y + tail_depth
     free = Rect { left: 0, top: free_top, width: sheet_width, height: drops_y - 2 - free_top }
     mark = example.mark(puzzle, number, first, Rect { ..first, top: second_top }, free)
     body.append(over_pictures(mark, second_top))
@@ -100,14 +105,16 @@ fn key_page(puzzle: Puzzle, edition: Edition) -> Text {
   marks = key.marks(puzzle.differences.map(each => each.seen.ring), puzzle.print.inks)
   var body = pictures(puzzle, key_second_top) + over_pictures(marks, key_second_top)
 
-  var y = key_second_top + picture_height + margin + 30
+  var y = key_list_y
   body.push(
-    "<text x='{margin}' y='{y}' font-size='34' font-weight='bold'>In the second picture:</text>\n"
+    "<text x='{margin}' y='{y}' font-size='{key_list_size}' font-weight='bold'>In the second picture:</text>\n"
   )
   for at, difference in puzzle.differences {
     y += 52
     body.push(key.badge(at + 1, (F64(margin + 22), F64(y - 11)), puzzle.print.inks))
-    body.push("<text x='{margin + 60}' y='{y}' font-size='34'>{difference.sentence}</text>\n")
+    body.push(
+      "<text x='{margin + 60}' y='{y}' font-size='{key_list_size}'>{difference.sentence}</text>\n"
+    )
   }
 
   sheet(puzzle, key_title, key_subtitle(puzzle, edition), body, y + margin)
@@ -118,7 +125,7 @@ pub fn key_subtitle(puzzle: Puzzle, edition: Edition) -> Text {
 }
 
 // The key has each ring twice. One that sticks out of the first picture mustn't meet one that
-// sticks out of the second, or run off the side of the sheet.
+// sticks out of the second, run off the side of the sheet, or reach the words above or below.
 pub proof fn rings_keep_to_their_pictures(upper: Ring, lower: Ring, x: Int, y: Int) {
   require puzzle.stays_near_picture(upper), puzzle.stays_near_picture(lower)
 
@@ -126,6 +133,7 @@ pub proof fn rings_keep_to_their_pictures(upper: Ring, lower: Ring, x: Int, y: I
   spec is_on_lower = ring.covers(lower, x - margin, y - key_second_top)
   claim not (is_on_upper and is_on_lower)
   claim if is_on_upper or is_on_lower { 0 <= x <= sheet_width }
+  claim if is_on_upper or is_on_lower { subtitle_y + tail_depth < y < key_list_y - key_list_size }
 
   // Each ring stays within a margin of its own picture, and two margins lie between the pictures.
   within_margin(upper, x - margin, y - first_top)

@@ -1,7 +1,7 @@
 #!/usr/bin/env python3
 """Has a browser measure the sheets that $PROGRAM fits to paper, each as full as its street allows.
 
-It also measures pages with an example, on those papers and without one.
+It also measures pages with an example, on those papers and without one, and keys without one.
 An argument says how many seeds to try for each paper.
 """
 import html
@@ -124,6 +124,15 @@ def check_paper(options, width, height, margin, key_sheets):
     check_examples(f"{options} -n {len(answers)}", margin)
 
 
+def check_plain_key(where):
+    """Measures the key that was last saved, which was made without paper."""
+    for font, [sheet] in zip(FONTS, measure([Path("menu/key.svg")]), strict=True):
+        lines = [each for each in sheet["marks"] if each["tag"] == "text" and not each["isNumber"]]
+        circles = [each for each in sheet["marks"] if each["tag"] == "circle"]
+        for line, circle in itertools.product(lines, circles):
+            assert not overlap(line["box"], circle["box"]), f"{circle} runs into {line}, {where}, {font}"
+
+
 def check_examples(options, margin):
     """Tries the rings that reach furthest to each side, of those on the key that was last saved."""
     found = re.findall(r'"answer" cx="(.*?)" cy="(.*?)" r="(.*?)"', Path("menu/key.svg").read_text())
@@ -167,4 +176,9 @@ for at in range(int(sys.argv[1]) if len(sys.argv) > 1 else 1):
     for options, *paper in PAPERS:
         check_paper(f"{options} -s {at - 2**63}", *paper)
     count = len(make_fullest(f"-s {at}")) - 1
+    check_plain_key(f"-s {at} -n {count}")
     check_examples(f"-s {at} -n {count}", 0)
+
+for options in ["-m 2027-02 -s 41", "-m 2029-02 -s 13 -w 112 -n 12"]:  # These have high rings.
+    subprocess.check_output([os.environ["PROGRAM"], "menu", *options.split()])
+    check_plain_key(options)
