@@ -31,6 +31,7 @@ into the margins, against rule 10, or over the other picture. So it's flattened 
 14. An example never changes the puzzle, so a key that was printed without it still fits the page.
 15. Printed from Chromium at 100% on the paper that was named, the page's pictures measure the width
     on its label, to within 0.5 mm. Each sheet takes one piece of paper, and gains no margins.
+16. On every key, words are clear of the rings and their numbers.
 
 ## Other rules
 - Umbrellas are tried first, so one changes unless none can be seen at that size. After that, the

@@ -116,7 +116,8 @@ are only tested. It isn't proved that a puzzle will be found, or that its key wi
 **Proved too,** because each change is checked before it's kept:
 - No two rings share a point, even counting the width of their lines.
 - A ring sticks out of its picture only a little. On a key made without `--paper`, it can't meet a
-  ring on the other picture, or run off the side of the sheet. With `--paper`, that's only tested.
+  ring on the other picture, run off the side of the sheet, or reach the space that's kept for the
+  heading and the sentences. With `--paper`, that's only tested.
 - Each difference was measured as being in one place, with at least half of it showing. What shows
   was at least 4 mm across and 6 mm² in area (3 mm² in black and white). The measuring is only tested.
 
@@ -154,6 +155,7 @@ skips this check. It looks at the shapes, and not at the SVG files.
 - The files have the two pictures in the right order. The key's rings lie over the changes in both,
   with the same numbers as their sentences, and the printed percentages and sizes are right.
 - Each number on the key touches its own ring, and no other ring or number.
+- The key's words are clear of every ring and number, with or without `--paper`.
 - Only the grandparents' hair prints white, so the names fit a black-and-white page too.
 - A month repeats and the next one differs.
 - The month, the seed, the width and the inks can be read back from every label.
@@ -172,6 +174,7 @@ skips this check. It looks at the shapes, and not at the SVG files.
 `test/browser.py` has Chromium draw the two pictures and the key, and checks the count, the rings,
 the sizes and the inks against its pixels. It also checks that long labels lie whole on their sheets,
 in several fonts. `test/paper.py` has it measure every mark on the page and the key for seven papers,
-in those fonts, and the outermost examples on those papers and without one. `test/printing.py` has it
-print the page and the key to PDF, with and without `--paper`, and checks their size, their margins
-and that each takes one sheet, to within 0.5 mm. All three are skipped where there's no Chromium.
+in those fonts, the outermost examples on those papers and without one, and the words and rings of a few
+keys without one. `test/printing.py` has it print the page and the key to PDF, with and without
+`--paper`. It checks that each takes one sheet, and their size and margins to within 0.5 mm. All three
+are skipped where there's no Chromium.

@@ -15,8 +15,9 @@ pub data Sheet { file_name: Text, contents: Text }
 // The page and the key are laid out in picture units. A margin has room for a ring's overhang.
 pub const margin = 50
 const sheet_width = picture_width + 2 * margin
-const subtitle_y = 140
+const question_y = 140
 const first_top = 190
+const key_subtitle_y = first_top - margin - tail_depth
 const key_second_top = first_top + picture_height + 2 * margin
 const key_list_y = key_second_top + picture_height + margin + 30
 const key_list_size = 34
@@ -55,7 +56,7 @@ fn puzzle_page(puzzle: Puzzle, edition: Edition, example_number: Int? = none) ->
   var body = pictures(puzzle, second_top)
   if example_number is some(number) {
     first = Rect { left: margin, top: first_top, width: picture_width, height: picture_height }
-    free_top = subtitle_y + tail_depth
+    free_top = question_y + tail_depth
     free = Rect { left: 0, top: free_top, width: sheet_width, height: drops_y - 2 - free_top }
     mark = example.mark(puzzle, number, first, Rect { ..first, top: second_top }, free)
     body.append(over_pictures(mark, second_top))
@@ -63,7 +64,7 @@ fn puzzle_page(puzzle: Puzzle, edition: Edition, example_number: Int? = none) ->
 
   body.push(raindrops(puzzle, sheet_width / 2, drops_y, picture_width, example_number))
   body.push(centered(edition.label(puzzle.print), drops_y + 100, 28))
-  sheet(puzzle, page_title, question(puzzle, example_number), body, drops_y + 130)
+  sheet(puzzle, page_title, question(puzzle, example_number), question_y, body, drops_y + 130)
 }
 
 pub fn question(puzzle: Puzzle, example_number: Int? = none) -> Text {
@@ -117,7 +118,7 @@ fn key_page(puzzle: Puzzle, edition: Edition) -> Text {
     )
   }
 
-  sheet(puzzle, key_title, key_subtitle(puzzle, edition), body, y + margin)
+  sheet(puzzle, key_title, key_subtitle(puzzle, edition), key_subtitle_y, body, y + margin)
 }
 
 pub fn key_subtitle(puzzle: Puzzle, edition: Edition) -> Text {
@@ -133,7 +134,9 @@ pub proof fn rings_keep_to_their_pictures(upper: Ring, lower: Ring, x: Int, y: I
   spec is_on_lower = ring.covers(lower, x - margin, y - key_second_top)
   claim not (is_on_upper and is_on_lower)
   claim if is_on_upper or is_on_lower { 0 <= x <= sheet_width }
-  claim if is_on_upper or is_on_lower { subtitle_y + tail_depth < y < key_list_y - key_list_size }
+  claim if is_on_upper or is_on_lower {
+    key_subtitle_y + tail_depth < y < key_list_y - key_list_size
+  }
 
   // Each ring stays within a margin of its own picture, and two margins lie between the pictures.
   within_margin(upper, x - margin, y - first_top)
@@ -168,9 +171,16 @@ fn centered(words: Str, y: Int, usual_size: Int) -> Html {
   "<text x='{sheet_width / 2}' y='{y}' font-size='{size}' text-anchor='middle'>{words}</text>\n"
 }
 
-fn sheet(puzzle: Puzzle, title: Str, subtitle: Str, body: [Html], height: Int) -> Text {
+fn sheet(
+  puzzle: Puzzle,
+  title: Str,
+  subtitle: Str,
+  subtitle_y: Int,
+  body: [Html],
+  height: Int,
+) -> Text {
   contents = lettered(puzzle.print.inks, """
-    <g font-weight="bold">{centered(title, 84, 64)}</g>
+    <g font-weight="bold">{centered(title, subtitle_y - 56, 64)}</g>
     {centered(subtitle, subtitle_y, 36)}{body}
     """)
   svg.document(title, :larger_paper, sheet_width, height, puzzle.print.unit_mm(), contents)

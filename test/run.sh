@@ -21,7 +21,7 @@ for month in 2027-01 2027-02 2027-04 2027-10 2028-01 2028-04 2028-10; do
     cat answers printed/*.svg | grep -v -e '[a-z] 202[78]' -e '^<style>@page ' >> in-print
   done
 done
-[ "$(cksum < in-print)" = "2983013696 13637447" ]
+[ "$(cksum < in-print)" = "1166016928 13637447" ]
 
 # A very narrow picture is the slowest to search, and is still refused within a few seconds.
 code=0
