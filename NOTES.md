@@ -1,9 +1,7 @@
 # Notes
 
 ## Open questions about the spec
-Is a ring with a flat side all right as the example? It's meant to look like the key's, but the page
-has less room around its pictures, which mustn't move. A whole ring near a picture's edge could reach
-into the margins, against rule 10, or over the other picture. So it's flattened there, as below.
+None.
 
 ## Rules that must always hold
 1. If the page says seven differences, there are seven: each is in one place, inside its own ring,

@@ -98,6 +98,15 @@ It exits with 2, and leaves the folder alone, for the first of these: a malforme
 `--landscape` or `--margin` without `--paper`, paper that's too small for 80 mm pictures, and a
 `--width` over the greatest.
 
+## Limits
+
+- A sentence is true, but not all that it says has to show. An arch may be behind an umbrella, and a
+  resized bag may be mostly hidden in one picture.
+- The toddler may be drawn taller than the boy.
+- A very small puzzle may have no changed umbrella, and there's no warning.
+
+If a sentence could mean more than one thing in the street, the key's ring settles which.
+
 ## What's proved, and what's tested
 
 The proofs are about the puzzle's shapes, rings and sentences, and the places that are worked out for
