@@ -12,28 +12,24 @@ None.
    black and white, where it's mostly lines).
 4. On a black-and-white page, no difference depends on color, and nor does its name. Such a page is
    black ink on white paper, with no gray.
-5. The key says truly what changed, and belongs to the pictures that are saved beside it.
-6. The same options always make the same puzzle, and each month gets a fresh one.
-7. Two keys with the same heading have the same answers, and a printed page gives all the options
-   that make its key again.
-8. A puzzle that took several tries is as fair as any other. Every rule for choosing and judging
-   changes holds on each try.
-9. Options that have made a puzzle keep its pictures, rings and sentences, since it may be in print.
-10. Printed at 100% on the paper that was named, nothing on any sheet is cut off or reaches into the
-    margins, rings and numbers included.
-11. On named paper, the page's pictures measure exactly the width on its label, and are the puzzle
-    that this width makes without `--paper`.
-12. The key's sheets together name every difference once, and all belong to the pictures beside them.
-13. In both pictures, an example's ring is around the difference that has that number on the key, and
-    around no other.
-14. An example never changes the puzzle, so a key that was printed without it still fits the page.
-15. Printed from Chromium at 100% on the paper that was named, the page's pictures measure the width
-    on its label, to within 0.5 mm. Each sheet takes one piece of paper, and gains no margins.
-16. On every key, words are clear of the rings and their numbers.
+5. The key's sheets together name every difference once, say truly what changed, and belong to the
+   pictures that are saved beside them.
+6. Each month gets a fresh puzzle, and the same options always make the same one. A printed page
+   gives all the options that make its key again, so two keys with one heading have the same answers.
+7. Options that have made a puzzle keep its pictures, rings and sentences, since it may be in print.
+8. Printed from Chromium at 100% on the paper that was named, each sheet takes one piece of paper and
+   gains no margins. Nothing on it is cut off or reaches into the margins, rings and numbers included.
+   The page's pictures are drawn at exactly the width on its label, and print within 0.5 mm of it.
+   They're the puzzle that this width makes without `--paper`.
+9. In both pictures, an example's ring is around the difference that has that number on the key, and
+   around no other. An example never changes the puzzle, so a key that was printed without it still
+   fits the page.
+10. Words are clear of the rings and their numbers on every key. On named paper, they also never run
+    into each other or a picture.
 
 ## Other rules
-- Umbrellas are tried first, so one changes unless none can be seen at that size. After that, the
-  next change is the least like those already made. No part changes twice.
+- On every try, umbrellas come first, so one changes unless none can be seen at that size. After that,
+  the next change is the least like those already made. No part changes twice.
 - A refusal comes within a few seconds.
 - An edge that moves by 0.4 mm or less, or a slight change of shade, doesn't count toward what shows.
 - A change that something cuts into separate patches is replaced, since it could be counted twice.
@@ -48,7 +44,7 @@ None.
   moves in across its own ring's line.
 - Without `--paper`, a long label is set in smaller type, so that it lies whole on its sheet, on one
   line. With it, long lines wrap, and type is at least 2.5 mm, except for the numbers on the
-  pictures. Words never run into each other, a picture or a ring.
+  pictures.
 - A paper's width and height are used as given, unless `--landscape` turns it. The `x` between them
   may be a capital.
 - The page's pictures are always 5 mm apart. Spare height goes to a larger title, question, raindrops
@@ -57,13 +53,8 @@ None.
   whatever `--width` is. The type then grows into any room that's left, up to 3.5 mm.
 - The key's sentences go under its pictures or to their right, in columns at least 45 mm wide. A key
   is only continued if they don't fit with 70 mm pictures.
-- An example's ring is the key's, and may stick out of its picture. Where it would reach into the
-  margins, the other picture, the question's line or the row of raindrops, it runs straight along
-  that edge instead. It's still closed, and has the same shape in both pictures. If the picture
-  touches the margin, the flat side lies over its frame and a sliver of the street.
+- Where a picture touches the margin, an example's ring lies over its frame and a sliver of the street.
 - A fault in the paper's options is reported before an `--example` that the puzzle doesn't have.
 - "This month" is by UTC.
 - A run replaces the puzzle's files in its folder without asking, and touches no others. It resets
-  their permissions, and replaces an empty folder that has one of their names. `key-continued.svg`
-  is one of them, so a save that doesn't need it removes an old one, with or without `--paper`.
-- A save that fails or is cut short may lose the folder's old puzzle, since its options make it again.
+  their permissions, and replaces an empty folder that has one of their names.

@@ -72,6 +72,7 @@ after the printed answers says so. The puzzle and the other files are the same a
 
 The page has less room around its pictures than the key has. So a ring near a picture's edge gets a
 flat side, where it would otherwise reach the margins, the other picture, the question or the raindrops.
+It's still closed, and has the same shape in both pictures.
 
 It exits with 2, and leaves the folder alone, unless the number is from 1 to the number of differences
 and there are at least two. That's checked before it looks for a puzzle.
