@@ -10,6 +10,11 @@ pub data Printout { width: F64, height: F64, marks: List<Mark> }
 // Rounding may put a number out by this much.
 pub const hair = 0.000001
 
+// What follows each `start` in the text, up to the next `end`.
+pub fn each_between(text: Str, start: Str, end: Str) -> List<Text> {
+  text.split_text(start).list()[1..].map(rest => "{rest.cut_text(end).0}")
+}
+
 fn between(text: Str, start: Str, end: Str) -> Text {
   "{(text.cut_text(start).1 else panic("there's no {start} in {text}")).cut_text(end).0}"
 }
