@@ -47,6 +47,7 @@ test "a wrong example is refused ahead of a lack of room, and the folder is left
       ("-e two", "--example has to be an integer"),
       ("-e 9223372036854775808", "--example"),
       ("-e", "--example"),
+      ("-m 2027-02 -p A5 -w 113 -e 8", "at most 112 mm"),
       ("-e 8 -p A5 -w 113", "at most 112 mm"),
     ] {
       run = run_command("menu {options}")

@@ -155,6 +155,29 @@ test "other widths, inks and counts keep their answers" with scenarios {
   })
 }
 
+test "very small puzzles keep their answers" with scenarios {
+  set_time_limit(120s)
+  with_tool(() => {
+    expect printed("-m 2027-12 -w 60") == """
+      December 2027, 60 mm, color: 7 differences in the second picture
+      1. The boy's umbrella is missing. (90% shows, 10 mm across)
+      2. The first house's roof has a flat top. (99% shows, 12 mm across)
+      3. The dog faces the other way. (100% shows, 5 mm across)
+      4. The man's umbrella is bigger. (100% shows, 10 mm across)
+      5. The woman's umbrella is smaller. (100% shows, 7 mm across)
+      6. The fourth house's roof has a flat top. (99% shows, 10 mm across)
+      7. The grandma's umbrella is missing. (97% shows, 10 mm across)
+
+      """
+
+    expect printed("-m 2030-09 -w 55 -b -n 1") == """
+      September 2030, 55 mm, black and white: 1 difference in the second picture
+      1. The dog is missing. (100% shows, 5 mm across)
+
+      """
+  })
+}
+
 test "puzzles on named papers keep their widths and answers, and end with the paper"
     with scenarios {
   set_time_limit(120s)
@@ -216,6 +239,15 @@ test "puzzles on named papers keep their widths and answers, and end with the pa
       Paper: 279 x 216 mm, pictures side by side
 
       """
+
+    expect printed("-m 2027-04 -n 3 -p a3") == """
+      April 2027, 270 mm, color: 3 differences in the second picture
+      1. The woman's scarf is missing. (54% shows, 16 mm across)
+      2. A bird flies the other way. (100% shows, 16 mm across)
+      3. The grandma's umbrella has a pointed top. (100% shows, 23 mm across)
+      Paper: 297 x 420 mm, pictures stacked
+
+      """
   })
 }
 
@@ -244,6 +276,15 @@ test "puzzles on papers of other sizes keep their widths and answers" with scena
       9. A bird is missing. (100% shows, 5 mm across)
       10. The cat is missing. (100% shows, 5 mm across)
       Paper: 165 x 89 mm, pictures side by side
+
+      """
+
+    expect printed("-m 2027-04 -s 12 -n 3 -p 231X196") == """
+      April 2027, seed 12, 103 mm, color: 3 differences in the second picture
+      1. The boy's hat is a rain hat. (100% shows, 7 mm across)
+      2. The grandma's umbrella is bigger. (100% shows, 12 mm across)
+      3. A bird is missing. (100% shows, 7 mm across)
+      Paper: 231 x 196 mm, pictures side by side
 
       """
   })
@@ -277,6 +318,23 @@ test "puzzles with an example keep their answers, and name it before the paper" 
       2. The dog faces the other way. (100% shows, 8 mm across)
       Example: number 1 is ringed on the page
       Paper: 210 x 148 mm, pictures side by side
+
+      """
+
+    expect printed("-m 2027-03 -n 10 -p 80x147 --margin 0 -e 10") == """
+      March 2027, 80 mm, color: 10 differences in the second picture
+      1. A street lamp is bigger. (100% shows, 5 mm across)
+      2. The dog faces the other way. (100% shows, 7 mm across)
+      3. The cafe's roof is pointed. (95% shows, 16 mm across)
+      4. The girl's umbrella is missing. (95% shows, 11 mm across)
+      5. The duck is bigger. (100% shows, 8 mm across)
+      6. A bird is missing. (100% shows, 5 mm across)
+      7. The toddler's hat is a top hat. (100% shows, 4 mm across)
+      8. A puddle is smaller. (95% shows, 11 mm across)
+      9. The grandpa's bag is bigger. (95% shows, 5 mm across)
+      10. The cat is missing. (100% shows, 5 mm across)
+      Example: number 10 is ringed on the page
+      Paper: 80 x 147 mm, pictures stacked
 
       """
   })

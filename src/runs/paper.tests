@@ -31,6 +31,7 @@ test "the first fault in the paper's options is reported, and the folder is left
     kept = saved("menu/key.svg")
     for (options, reason) in [
       ("-p A6", "--paper must be A3, A4, A5, letter, or"),
+      ("-m 2027-02 -p A6", "letter"),
       ("-p 2001x300 -w 5000", "--paper must be"),
       ("-p 50x50 --margin 1.5", "--margin has to be an integer"),
       ("--margin -1 -l", "--margin must be at least 0"),
