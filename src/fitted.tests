@@ -1,26 +1,13 @@
 // These tests read the sheets back, for a street of small blocks that can all be removed.
 import random
 import time { YearMonth }
+import ./blocks { all_missing, hat, hats, may }
 import ./paper { Margin, PaperSize, Side }
-import ./part { Part }
 import ./print { Millimeters, Print }
 import ./printout { Mark, Printout, hair }
 import ./ring { Ring }
-import ./shape { flat, rectangle }
 
-const may = Edition { month: YearMonth { year: 2027, month: 5 }, seed: 0 }
 const longest = Edition { month: YearMonth { year: 2027, month: 9 }, seed: Int.min_value() }
-
-// Up to 48 differences, which can be seen at any width from 70 mm. Rings stick out on every side.
-fn hats(count: Int, width: Millimeters, inks: Inks = :color, name: Str = "Hat") -> Puzzle {
-  blocks = List.filled_by(count, at => {
-    (x, y) = (F64(10 + 155 * (at % 8)), F64(10 + 146 * (at / 8)))
-    Part("hat", "{name} {at}", [flat(:navy, rectangle(x, y, x + 90.0, y + 40.0))]).removable()
-  })
-
-  var rng = random.new(0)
-  puzzle.make(blocks, count, Print { width, inks }, edit rng)
-}
 
 fn paper_of(size: Str, margin: Margin = 10) -> Paper {
   Paper.of(PaperSize.read(size) else panic("it's a size"), margin) else panic("it's large enough")
@@ -127,12 +114,8 @@ fn shortfall(drawn: Mark, picture: Mark, own: Ring) -> List<F64> {
 // Four squares, whose rings stick far out of the picture: on the left, above, below and on the
 // right.
 fn squares_at_the_edges(width: Millimeters, inks: Inks = :color) -> Puzzle {
-  blocks = [(0.0, 300.0), (300.0, 0.0), (600.0, 664.0), (1064.0, 300.0)].map(((x, y)) => {
-    Part("hat", "A hat", [flat(:navy, rectangle(x, y, x + 136.0, y + 136.0))]).removable()
-  })
-
-  var rng = random.new(0)
-  puzzle.make(blocks, 4, Print { width, inks }, edit rng)
+  corners = [(0.0, 300.0), (300.0, 0.0), (600.0, 664.0), (1064.0, 300.0)]
+  all_missing(corners.map(((x, y)) => hat(x, y, 136, 136)), Print { width, inks })
 }
 
 fn flattened_examples(size: Str, width: Millimeters) -> List<Int> {
@@ -256,14 +239,13 @@ test "on any paper, the key is whole, and names every difference once" (
 type SquareSide = Int where 70 <= it <= 147
 
 // Three squares along the top of the picture, and three along its foot.
-fn squares_by_the_words(side: SquareSide, edit rng: random.Rng, print: Print) -> Puzzle {
-  (size, first_x) = (F64(side), F64(rng.between(10, 440)))
-  blocks = List.filled_by(6, at => {
-    (x, y) = (first_x + F64(300 * (at % 3)), if at < 3 { 0.0 } else { 800.0 - size })
-    Part("hat", "A hat", [flat(:navy, rectangle(x, y, x + size, y + size))]).removable()
+fn squares_by_the_words(side: SquareSide, first_x: Int, print: Print) -> Puzzle {
+  squares = List.filled_by(6, at => {
+    (x, y) = (first_x + 300 * (at % 3), if at < 3 { 0 } else { 800 - side })
+    hat(F64(x), F64(y), F64(side), F64(side))
   })
 
-  puzzle.make(blocks, 6, print, edit rng)
+  all_missing(squares, print)
 }
 
 test "with or without paper, the key's words are clear of every ring and number" (
@@ -275,7 +257,7 @@ test "with or without paper, the key's words are clear of every ring and number"
   set_time_limit(120s)
   var rng = random.new(seed)
   on = some_paper(edit rng)
-  made = squares_by_the_words(side, edit rng, Print { width: on.greatest_width, inks })
+  made = squares_by_the_words(side, rng.between(10, 440), Print { width: on.greatest_width, inks })
   for file in sheets.all(made, edition) + all(made, edition, on) {
     if file.file_name.starts_with("key") {
       expect printout.read(file.contents).words_on_rings() == []

@@ -1,7 +1,5 @@
 import random
-import ./ring { Pixel, Radius, X, Y }
-
-fn ring_at(x: X, y: Y, radius: Radius) -> Ring { Ring { center: Pixel { x, y }, radius } }
+import ./ring { ring_at }
 
 test "a ring's line runs from its radius outward, and the rings are numbered in order" {
   drawn = marks([ring_at(100, 200, 40), ring_at(600, 200, 40)], :black_and_white).into_text()

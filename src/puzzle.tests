@@ -1,16 +1,10 @@
+import ./blocks { in_color, puzzle_of }
 import ./paint { Inks, Paint }
 import ./shape { flat, rectangle }
 import ./street
 
-const in_color = Print { width: 120, inks: :color }
-
 fn block(name: Str, x: F64, size: F64 = 60, paint: Paint = :navy) -> Part {
   Part(name, "The {name}", [flat(paint, rectangle(x, 300, x + size, 300.0 + size))]).removable()
-}
-
-fn puzzle_of(parts: [Part], wanted: Wanted, seed: Int = 0, print: Print = in_color) -> Puzzle {
-  var rng = random.new(seed)
-  make(parts, wanted, print, edit rng)
 }
 
 fn Puzzle.sentences(self) -> Text { @differences.map(each => each.sentence).join(" ") }

@@ -1,4 +1,4 @@
-fn ring_at(x: X, y: Y, radius: Radius) -> Ring { Ring { center: Pixel { x, y }, radius } }
+pub fn ring_at(x: X, y: Y, radius: Radius) -> Ring { Ring { center: Pixel { x, y }, radius } }
 
 test "rings whose lines would touch aren't clear of each other, and a unit further they are" {
   expect not ring_at(100, 100, 20).is_clear_of(ring_at(164, 100, 30))

@@ -1,41 +1,14 @@
 // These tests use a street of three blocks, so that every number can be worked out by hand.
-import random
 import time { YearMonth }
-import ./paint { Inks, Paint }
-import ./part { Part }
+import ./blocks { all_missing, hat, may, three_changes }
 import ./print { Millimeters, Print }
-import ./shape { Shape, flat, rectangle }
-
-const may = Edition { month: YearMonth { year: 2027, month: 5 }, seed: 0 }
-
-fn block(paint: Paint, left: F64, top: F64, right: F64, bottom: F64) -> List<Shape> {
-  [flat(paint, rectangle(left, top, right, bottom))]
-}
-
-// From left to right: a hat that's 100 wide with 30 behind a wall, an umbrella that grows by a
-// strip that's 200 tall, and a bag that's 80 wide. They're listed in another order.
-fn three_changes(width: Millimeters = 120) -> Puzzle {
-  street: List<Part> = [
-    Part("bag", "The bag", block(:green, 1000, 600, 1080, 660)).removable(),
-    Part("hat", "The hat", block(:red, 100, 100, 200, 160)).removable(),
-    part.fixed(block(:navy, 170, 50, 300, 250)),
-    Part("umbrella", "The umbrella", block(:blue, 500, 300, 600, 500))
-      .offering(:resize, "is bigger", block(:blue, 500, 300, 700, 500)),
-  ]
-  var rng = random.new(0)
-  puzzle.make(street, 3, Print { width, inks: :color }, edit rng)
-}
+import ./printout { each_between }
 
 // With one kind of quotation mark.
 fn file(name: Str, width: Millimeters = 120, example_number: Int? = none) -> Text {
   found = all(three_changes(width), may, example_number).first_where(each => each.file_name == name)
     else panic("there is no {name}")
   found.contents.replace(`"`, "'")
-}
-
-// What follows each `start` in the text, up to the next `end`.
-fn each_between(text: Str, start: Str, end: Str) -> List<Text> {
-  text.split_text(start).list()[1..].map(rest => "{rest.cut_text(end).0}")
 }
 
 fn polygons(drawing: Str) -> Text { each_between(drawing, "<polygon points='", "'").join("; ") }
@@ -156,9 +129,7 @@ test "an example fills the first raindrop and changes the question, and nothing 
 
 // How high and how low the ring runs, for a square that's this far down the picture.
 fn reach_of_example(top: F64) -> (F64, F64) {
-  var rng = random.new(0)
-  street: List<Part> = [Part("hat", "A hat", block(:red, 500, top, 636, top + 136.0)).removable()]
-  made = puzzle.make(street, 1, Print { width: 120, inks: :color }, edit rng)
+  made = all_missing([hat(500, top, 136, 136)])
   points = each_between(puzzle_page(made, may, 1), `class="answer" points="`, `"`)[0]
   ys = points.words().map(pair => pair.cut(',').1?.to_float() else panic("it's a point"))
   (ys.sorted_by(y => y)[0], ys.sorted_by(y => -y)[0])
@@ -200,15 +171,7 @@ fn options_from(label: Str) -> (Edition, Print)? {
 
 type Roomy = Millimeters where it >= 30  // The hat below is too small to see on a narrower page.
 
-fn one_change(print: Print) -> Puzzle {
-  var rng = random.new(0)
-  puzzle.make(
-    [Part("hat", "The hat", block(:navy, 400, 300, 600, 400)).removable()],
-    1,
-    print,
-    edit rng,
-  )
-}
+fn one_change(print: Print) -> Puzzle { all_missing([hat(400, 300, 200, 100)], print) }
 
 test "every sheet and the printed answers give all the options that made them" (
   edition: Edition,
@@ -259,13 +222,9 @@ test "however long the seed and the width are, each line fits, on a sheet of the
 
 // The least room between two raindrops' lines, on a page with this many differences.
 fn gap_between_raindrops(count: Int) -> F64 {
-  street = List.filled_by(count, at => {
-    (x, y) = (F64(30 + 115 * (at % 10)), F64(30 + 115 * (at / 10)))
-    Part("hat", "A hat", block(:red, x, y, x + 40.0, y + 20.0)).removable()
-  })
-
-  var rng = random.new(0)
-  made = puzzle.make(street, count, Print { width: 120, inks: :color }, edit rng)
+  made = all_missing(
+    List.filled_by(count, at => hat(F64(30 + 115 * (at % 10)), F64(30 + 115 * (at / 10)), 40, 20))
+  )
   drops = each_between(puzzle_page(made, may), "<path ", "/>")
   var gap = F64.infinity(), edge = 0.0
   for at in 0..count {
