@@ -32,7 +32,7 @@ test "on the narrowest paper, the question and a long label wrap" {
   on = paper_of("80x147", 0)
   printed = printout.read(page(hats(20, 80, :black_and_white), longest, on))
   expect printed.faults(0) == []
-  expect printed.all(:words).map(each => each.text) == [
+  expect printed.lines() == [
     "Spot the Changed Umbrella",
     "Can you find 20 differences? Fill in a raindrop",
     "for each!",
@@ -153,8 +153,8 @@ test "on paper, an example fills the first raindrop, and leaves the other files 
   expect with_example.size == 5 and with_example[2].file_name == "page.svg"
   expect with_example[..2] == plain[..2] and with_example[3..] == plain[3..]
 
-  fills = with_example[2].contents.replace(`"`, "'").split_text("z' fill='").list()[1..]
-  expect fills.map(each => "{each.cut('\'').0}").join(" ") == "#000000" + " none".repeat(19)
+  fills = printout.raindrop_fills(with_example[2].contents)
+  expect fills.join(" ") == "#000000" + " none".repeat(19)
 }
 
 // What's read on a sheet of the key, with the numbers that stand beside the sentences.

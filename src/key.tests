@@ -1,4 +1,5 @@
 import random
+import ./printout
 import ./ring { ring_at }
 
 test "a ring's line runs from its radius outward, and the rings are numbered in order" {
@@ -71,16 +72,6 @@ test "a ring that has room, if only just, is the key's without its number" {
     == marks([own], inks).into_text()
 }
 
-// The corners of each polygon that's drawn.
-fn polygons(drawing: Html) -> List<List<Point>> {
-  drawing.text().split_text(`points="`).list()[1..].map(rest => {
-    rest.cut('"').0.words().map(pair => {
-      numbers = pair.split(',').map(each => each.to_float() else panic("it's a number"))
-      (numbers[0], numbers[1])
-    })
-  })
-}
-
 test "a ring that lacks room is flat along that edge, and the key's everywhere else" {
   own = each(
     ring_at(46, 400, 40),
@@ -94,7 +85,7 @@ test "a ring that lacks room is flat along that edge, and the key's everywhere e
   expect drawn.text().contains(`stroke="#ffffff" stroke-width="6"`)
   expect drawn.text().contains(`stroke="#c8104b" stroke-width="7"`)
 
-  [lining, line] = polygons(drawn) else panic("it has a lining and a line")
+  [lining, line] = printout.polygons(drawn.text()) else panic("it has a lining and a line")
   for (points, radius) in [(lining, F64(own.radius) - 1.0), (line, F64(own.radius) + 3.5)] {
     for (x, y) in points {
       to_edge = min(min(x, 1200.0 - x), min(y, 800.0 - y))

@@ -1,9 +1,20 @@
-// Reads a sheet's file back, as it would print. Lengths are in millimeters.
+// Reads a sheet's file back, as it would print. It uses none of the program's code or numbers.
 
 pub type Kind = words | picture | raindrop | ring | badge
 
 // Something that's printed, with the box around it. `size` is that of its type, if it has any.
-pub data Mark { kind: Kind, left: F64, top: F64, right: F64, bottom: F64, text: Text, size: F64 }
+// `spot` is where it's drawn from: a point on the baseline of words or of a badge's number, a
+// raindrop's tip, or else the center.
+pub data Mark {
+  kind: Kind,
+  left: F64,
+  top: F64,
+  right: F64,
+  bottom: F64,
+  spot: (F64, F64),
+  text: Text,
+  size: F64,
+}
 
 pub data Printout { width: F64, height: F64, marks: List<Mark> }
 
@@ -25,39 +36,63 @@ fn number(text: Str, start: Str, end: Str) -> F64 {
 
 fn attribute(tag: Str, name: Str) -> F64 { number(tag, " {name}='", "'") }
 
+fn points(tag: Str) -> List<(F64, F64)> {
+  between(tag, "points='", "'")
+    .words()
+    .map(pair => (number("({pair})", "(", ","), number("({pair})", ",", ")")))
+}
+
+// Each tag, with any words that follow it, and with one kind of quotation mark.
+fn tags(drawing: Str) -> List<Text> {
+  drawing.replace(`"`, "'").replace("><", ">\n<").lines().map(line => "{line}")
+}
+
+// The corners of each polygon that's drawn.
+pub fn polygons(drawing: Str) -> List<List<(F64, F64)>> {
+  tags(drawing).filter(tag => tag.starts_with("<polygon ")).map(tag => points(tag))
+}
+
+pub fn raindrop_fills(file: Str) -> List<Text> {
+  tags(file).filter(tag => tag.starts_with("<path ")).map(tag => between(tag, " fill='", "'"))
+}
+
 // Where a group's origin prints, and how long its unit is.
 data Frame { x: F64, y: F64, unit: F64 }
 
+fn Frame.point(self, x: F64, y: F64) -> (F64, F64) { (@x + x * @unit, @y + y * @unit) }
+
 fn Frame.mark(self, kind: Kind, x: F64, y: F64, width: F64, height: F64) -> Mark {
-  (left, top) = (@x + x * @unit, @y + y * @unit)
+  (left, top) = @point(x, y)
   (right, bottom) = (left + width * @unit, top + height * @unit)
-  Mark { kind, left, top, right, bottom, text: "", size: 0 }
+  spot = @point(x + width / 2.0, y + height / 2.0)
+  Mark { kind, left, top, right, bottom, spot, text: "", size: 0 }
 }
 
 // Words are measured as on a typewriter. test/browser.py measures them in real fonts.
 fn Frame.read(self, tag: Str) -> Mark? {
   if tag.starts_with("<text ") {
     (text, size) = (between(tag, ">", "<").replace("&#39;", "'"), attribute(tag, "font-size"))
-    width = 0.6 * size * F64(text.size)
-    x = attribute(tag, "x") - if tag.contains("'middle'") { width / 2.0 } else { 0.0 }
-    box = @mark(:words, x, attribute(tag, "y") - 0.95 * size, width, 1.2 * size)
-    Mark { ..box, text, size: size * @unit }
+    (x, y, width) = (attribute(tag, "x"), attribute(tag, "y"), 0.6 * size * F64(text.size))
+    left = if tag.contains("'middle'") { x - width / 2.0 } else { x }
+    box = @mark(:words, left, y - 0.95 * size, width, 1.2 * size)
+    Mark { ..box, spot: @point(x, y), text, size: size * @unit }
   } else if tag.starts_with("<svg x=") {
     (x, y) = (attribute(tag, "x"), attribute(tag, "y"))
     @mark(:picture, x, y, attribute(tag, "width"), attribute(tag, "height"))
   } else if tag.starts_with("<path ") {
     (x, y, radius) = (number(tag, "'M", ","), number(tag, ",", " "), number(tag, " a", ","))
-    bottom = 27.0 + (4.0 * radius - 4.0).sqrt() + radius
-    @mark(:raindrop, x - radius - 2.0, y - 2.0, 2.0 * radius + 4.0, bottom + 4.0)
+    (line, height) = (attribute(tag, "stroke-width"), 27.0 + (4.0 * radius - 4.0).sqrt() + radius)
+    (left, top) = (x - radius - line / 2.0, y - line / 2.0)
+    Mark { ..@mark(:raindrop, left, top, 2.0 * radius + line, height + line), spot: @point(x, y) }
   } else if tag.starts_with("<circle ") {
     reach = attribute(tag, "r") + attribute(tag, "stroke-width") / 2.0
     (x, y) = (attribute(tag, "cx") - reach, attribute(tag, "cy") - reach)
     @mark(if tag.contains("fill='none'") { :ring } else { :badge }, x, y, 2.0 * reach, 2.0 * reach)
   } else if tag.starts_with("<polygon ") and tag.contains("fill='none'") {
-    points = between(tag, "points='", "'").words().map(pair => "({pair})")
-    xs = points.map(point => number(point, "(", ",")).sorted_by(x => x)
-    ys = points.map(point => number(point, ",", ")")).sorted_by(y => y)
-    (line, last) = (attribute(tag, "stroke-width"), points.size - 1)
+    corners = points(tag)
+    xs = corners.map(corner => corner.0).sorted_by(x => x)
+    ys = corners.map(corner => corner.1).sorted_by(y => y)
+    (line, last) = (attribute(tag, "stroke-width"), corners.size - 1)
     (x, y) = (xs[0] - line / 2.0, ys[0] - line / 2.0)
     @mark(:ring, x, y, xs[last] - xs[0] + line, ys[last] - ys[0] + line)
   } else {
@@ -65,14 +100,29 @@ fn Frame.read(self, tag: Str) -> Mark? {
   }
 }
 
-// A picture's text is the points of its polygons, and a badge's is its number.
+fn root(file: Str) -> Text { between(file, "<svg xmlns", ">").replace(`"`, "'") }
+
+// Lengths are in millimeters.
 pub fn read(file: Str) -> Printout {
-  tags = file.replace(`"`, "'").replace("><", ">\n<").lines().map(line => "{line}")
-  root = tags.first_where(tag => tag.starts_with("<svg xmlns")) else panic("it's an SVG file")
-  (width, height) = (number(root, "width='", "mm"), number(root, "height='", "mm"))
-  var frames: List<Frame> = [Frame { x: 0, y: 0, unit: width / number(root, "'0 0 ", " ") }]
+  (width, height) = (number(root(file), "width='", "mm"), number(root(file), "height='", "mm"))
+  Printout { width, height, marks: marks_of(file, width / number(root(file), "'0 0 ", " ")) }
+}
+
+// Lengths are in the file's own units.
+pub fn read_in_units(file: Str) -> Printout {
+  size = "({between(root(file), "viewBox='0 0 ", "'")})"
+  Printout {
+    width: number(size, "(", " "),
+    height: number(size, " ", ")"),
+    marks: marks_of(file, 1),
+  }
+}
+
+// A picture's text is the points of its polygons, and a badge's is its number.
+fn marks_of(file: Str, unit: F64) -> List<Mark> {
+  var frames: List<Frame> = [Frame { x: 0, y: 0, unit }]
   var marks = List<Mark>()
-  for tag in tags {
+  for tag in tags(file) {
     frame = frames[frames.size - 1]
     if tag.starts_with("<g transform=") {
       shift = between(tag, "translate", "scale")
@@ -90,19 +140,21 @@ pub fn read(file: Str) -> Printout {
     } else if frame.read(tag) is some(mark) {
       if tag.starts_with("<text ") and tag.contains("fill='#ffffff'") {
         edit badge = marks[marks.size - 1]
-        badge = Mark { ..badge, text: mark.text, size: mark.size }
+        badge = Mark { ..badge, spot: mark.spot, text: mark.text, size: mark.size }
       } else {
         marks.push(mark)
       }
     }
   }
 
-  Printout { width, height, marks }
+  marks
 }
 
 pub fn Printout.all(self, kind: Kind) -> List<Mark> { @marks.filter(each => each.kind == kind) }
 
-pub fn Printout.words(self) -> Text { @all(:words).map(each => each.text).join(" ") }
+pub fn Printout.lines(self) -> List<Text> { @all(:words).map(each => each.text) }
+
+pub fn Printout.words(self) -> Text { @lines().join(" ") }
 
 pub fn Mark.overlaps(self, other: Mark) -> Bool {
   min(@right, other.right) - max(@left, other.left) > hair
