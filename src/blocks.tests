@@ -2,6 +2,7 @@
 import random
 import time { YearMonth }
 import ./edition { Edition }
+import ./handout { Handout }
 import ./paint { Inks, Paint }
 import ./part { Part }
 import ./print { Millimeters, Print }
@@ -16,6 +17,10 @@ pub const in_color = Print { width: 120, inks: :color }
 pub fn puzzle_of(parts: [Part], wanted: Wanted, seed: Int = 0, print: Print = in_color) -> Puzzle {
   var rng = random.new(seed)
   puzzle.make(parts, wanted, print, edit rng)
+}
+
+pub fn handout_of(made: Puzzle, edition: Edition = may, example: Int? = none) -> Handout {
+  Handout { puzzle: made, edition, example }
 }
 
 fn block(paint: Paint, left: F64, top: F64, right: F64, bottom: F64) -> List<Shape> {

@@ -1,7 +1,7 @@
 // A puzzle's files, with the page and the key drawn on paper that was named.
 import markup
-import ./edition { Edition }
 import ./example
+import ./handout { Handout, key_title, page_title }
 import ./key
 import ./key_layout
 import ./lettering { Block, FontSize, Weight, least_size, line_height }
@@ -9,46 +9,41 @@ import ./listing { Listing }
 import ./page_layout
 import ./paint { Inks }
 import ./paper { Paper }
-import ./puzzle { Puzzle }
 import ./rect { Rect, per_mm }
 import ./shape { Shape, picture_width }
 import ./sheets { Sheet }
 import ./svg
 
-pub fn all(
-  puzzle: Puzzle,
-  edition: Edition,
-  on: Paper,
-  example_number: Int? = none,
-) -> List<Sheet> {
-  sheets.picture_files(puzzle, edition)
-    + [Sheet { file_name: "page.svg", contents: page(puzzle, edition, on, example_number) }]
-    + key_sheets(puzzle, edition, on)
+pub fn all(handout: Handout, on: Paper) -> List<Sheet> {
+  sheets.picture_files(handout)
+    + [Sheet { file_name: "page.svg", contents: page(handout, on) }]
+    + key_sheets(handout, on)
 }
 
-fn page(puzzle: Puzzle, edition: Edition, on: Paper, example_number: Int? = none) -> Text {
+fn page(handout: Handout, on: Paper) -> Text {
+  puzzle = handout.puzzle
   layout = page_layout.arrange(on, puzzle.print.width)
   (head, foot, mm) = (layout.head, layout.foot, layout.grown_mm)
   inks = puzzle.print.inks
 
-  title = set(sheets.page_title, 8 * mm, :bold, head.width, 10 * mm)
-  question = set(sheets.question(puzzle, example_number), 4 * mm, :normal, head.width, 7 * mm)
+  title = set(page_title, 8 * mm, :bold, head.width, 10 * mm)
+  question = set(handout.question(), 4 * mm, :normal, head.width, 7 * mm)
   title_top = head.top + (head.height - title.height() - question.height()) / 3
 
   // The raindrops are drawn in tenths of a millimeter, and take the foot's first 8 mm.
-  drops = sheets.raindrops(puzzle, 0, 24, 10 * foot.width / mm, example_number)
-  label = set(edition.label(puzzle.print), 3 * mm, :normal, foot.width, 7 * mm)
+  drops = sheets.raindrops(handout, 0, 24, 10 * foot.width / mm)
+  label = set(handout.label(), 3 * mm, :normal, foot.width, 7 * mm)
   label_top = foot.top + 8 * mm + (7 * mm - label.height()) / 2
 
   // An example's ring has to keep between the question and the raindrops' tips.
   free_top = title_top + title.height() + question.height()
   free = Rect { ..head, top: free_top, height: foot.top + 2 * mm - free_top }
-  mark: Html = match example_number {
+  mark: Html = match handout.example {
     some(number) => example.mark(puzzle, number, layout.first, layout.second, free)
     none => ""
   }
 
-  sheet(sheets.page_title, on, inks, [
+  sheet(page_title, on, inks, [
     title.drawn(:middle, head.middle(), title_top),
     question.drawn(:middle, head.middle(), title_top + title.height()),
     in_frame(layout.first, marked(puzzle.first_picture(), mark, inks)),
@@ -58,9 +53,10 @@ fn page(puzzle: Puzzle, edition: Edition, on: Paper, example_number: Int? = none
   ])
 }
 
-fn key_sheets(puzzle: Puzzle, edition: Edition, on: Paper) -> List<Sheet> {
+fn key_sheets(handout: Handout, on: Paper) -> List<Sheet> {
+  puzzle = handout.puzzle
   inks = puzzle.print.inks
-  (heading, body) = key_heading(sheets.key_subtitle(puzzle, edition), on.room())
+  (heading, body) = key_heading(handout.key_subtitle(), on.room())
   layout = key_layout.arrange(body, puzzle.differences.map(each => each.sentence))
     else panic("two sheets hold more sentences than a page of their size has differences")
   marks = key.marks(puzzle.differences.map(each => each.seen.ring), inks)
@@ -71,7 +67,7 @@ fn key_sheets(puzzle: Puzzle, edition: Edition, on: Paper) -> List<Sheet> {
     listed(layout.listed, inks),
   ]
   rest = layout.continued
-    else return [Sheet { file_name: "key.svg", contents: sheet(sheets.key_title, on, inks, first) }]
+    else return [Sheet { file_name: "key.svg", contents: sheet(key_title, on, inks, first) }]
 
   last_line = line_height(least_size)
   notice = set(
@@ -82,17 +78,17 @@ fn key_sheets(puzzle: Puzzle, edition: Edition, on: Paper) -> List<Sheet> {
     last_line,
   ).drawn(:middle, body.middle(), body.bottom() - last_line)
   [
-    Sheet { file_name: "key.svg", contents: sheet(sheets.key_title, on, inks, first + [notice]) },
+    Sheet { file_name: "key.svg", contents: sheet(key_title, on, inks, first + [notice]) },
     Sheet {
       file_name: sheets.continued_name,
-      contents: sheet(sheets.key_title, on, inks, [heading, listed(rest, inks)]),
+      contents: sheet(key_title, on, inks, [heading, listed(rest, inks)]),
     },
   ]
 }
 
 // Also returns the room that's left under it.
 fn key_heading(words: Str, room: Rect) -> (Html, Rect) {
-  title = set(sheets.key_title, 6 * per_mm, :bold, room.width, 8 * per_mm)
+  title = set(key_title, 6 * per_mm, :bold, room.width, 8 * per_mm)
   subtitle = set(words, 7 * per_mm / 2, :normal, room.width, 7 * per_mm)
   upper = title.drawn(:middle, room.middle(), room.top)
   lower = subtitle.drawn(:middle, room.middle(), room.top + title.height())

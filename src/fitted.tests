@@ -1,10 +1,12 @@
 // These tests read the sheets back, for a street of small blocks that can all be removed.
 import random
 import time { YearMonth }
-import ./blocks { all_missing, hat, hats, may }
+import ./blocks { all_missing, handout_of, hat, hats, may }
+import ./edition { Edition }
 import ./paper { Margin, PaperSize, Side }
 import ./print { Millimeters, Print }
 import ./printout { Mark, Printout, hair }
+import ./puzzle { Puzzle }
 import ./ring { Ring }
 
 const longest = Edition { month: YearMonth { year: 2027, month: 9 }, seed: Int.min_value() }
@@ -19,7 +21,9 @@ fn box(mark: Mark) -> Text {
 }
 
 fn frames(size: Str, width: Millimeters) -> List<Text> {
-  printout.read(page(hats(1, width), may, paper_of(size))).all(:picture).map(each => box(each))
+  printout.read(page(handout_of(hats(1, width)), paper_of(size)))
+    .all(:picture)
+    .map(each => box(each))
 }
 
 test "the page's pictures are centered, with the first on top or on the left" {
@@ -30,7 +34,7 @@ test "the page's pictures are centered, with the first on top or on the left" {
 
 test "on the narrowest paper, the question and a long label wrap" {
   on = paper_of("80x147", 0)
-  printed = printout.read(page(hats(20, 80, :black_and_white), longest, on))
+  printed = printout.read(page(handout_of(hats(20, 80, :black_and_white), longest), on))
   expect printed.faults(0) == []
   expect printed.lines() == [
     "Spot the Changed Umbrella",
@@ -60,14 +64,15 @@ test "on any paper, the page is whole, and has the puzzle's pictures at their wi
   on = some_paper(edit rng)
   width = if rng.chance(0.5) { on.greatest_width } else { rng.between(70, on.greatest_width) }
   made = hats(rng.between(1, 48), width, inks)
-  printed = printout.read(page(made, edition, on))
+  printed = printout.read(page(handout_of(made, edition), on))
   expect (printed.width, printed.height) == (F64(on.size.width), F64(on.size.height))
   expect printed.faults(on.margin) == []
   expect printed.all(:raindrop).size == made.differences.size
   expect printed.words()
-    == "Spot the Changed Umbrella {sheets.question(made)} {edition.label(made.print)}"
+    == "Spot the Changed Umbrella {handout_of(made).question()} {edition.label(made.print)}"
 
-  alone = sheets.picture_files(made, edition).flat_map(each => printout.read(each.contents).marks)
+  alone = sheets.picture_files(handout_of(made, edition))
+    .flat_map(each => printout.read(each.contents).marks)
   expect printed.all(:picture).map(each => each.text) == alone.map(each => each.text)
   for picture in printed.all(:picture) {
     expect (picture.right - picture.left - F64(width)).abs() < hair
@@ -78,8 +83,8 @@ test "on any paper, the page is whole, and has the puzzle's pictures at their wi
 // Checks a page that has an example against the one that hasn't. Returns how far its ring falls
 // short of the key's, in picture units: on the left, above, on the right and below.
 fn check_example(made: Puzzle, edition: Edition, on: Paper, number: Int) -> List<F64> {
-  printed = printout.read(page(made, edition, on, number))
-  plain = printout.read(page(made, edition, on))
+  printed = printout.read(page(handout_of(made, edition, number), on))
+  plain = printout.read(page(handout_of(made, edition), on))
   expect printed.faults(on.margin) == []
   expect (printed.width, printed.height) == (plain.width, plain.height)
   expect printed.all(:picture) == plain.all(:picture)
@@ -149,7 +154,8 @@ test "on any paper, an example's ring is the key's, and runs into nothing" (
 
 test "on paper, an example fills the first raindrop, and leaves the other files alone" {
   (made, on) = (hats(20, 80, :black_and_white), paper_of("80x147", 0))
-  (with_example, plain) = (all(made, longest, on, 20), all(made, longest, on))
+  (with_example, plain) =
+    (all(handout_of(made, longest, 20), on), all(handout_of(made, longest), on))
   expect with_example.size == 5 and with_example[2].file_name == "page.svg"
   expect with_example[..2] == plain[..2] and with_example[3..] == plain[3..]
 
@@ -168,7 +174,7 @@ fn reading(printed: Printout) -> Text {
 
 // Checks all that a key has to be, and returns how many sheets it has.
 fn check_key(made: Puzzle, edition: Edition, on: Paper) -> Int {
-  files = key_sheets(made, edition, on)
+  files = key_sheets(handout_of(made, edition), on)
   names: List<Text> = ["key.svg", "key-continued.svg"]
   expect files.map(each => each.file_name) == names[..files.size]
 
@@ -189,7 +195,8 @@ fn check_key(made: Puzzle, edition: Edition, on: Paper) -> Int {
   for at, difference in made.differences { expected.add(" {at + 1} {difference.sentence}") }
   expect named == expected
 
-  alone = sheets.picture_files(made, edition).flat_map(each => printout.read(each.contents).marks)
+  alone = sheets.picture_files(handout_of(made, edition))
+    .flat_map(each => printout.read(each.contents).marks)
   expect printed[0].all(:picture).map(each => each.text) == alone.map(each => each.text)
   for at, mark in printed[0].marks {
     if mark.kind == :picture { check_rings(mark, printed[0].marks[at + 1..], made) }
@@ -258,7 +265,7 @@ test "with or without paper, the key's words are clear of every ring and number"
   var rng = random.new(seed)
   on = some_paper(edit rng)
   made = squares_by_the_words(side, rng.between(10, 440), Print { width: on.greatest_width, inks })
-  for file in sheets.all(made, edition) + all(made, edition, on) {
+  for file in sheets.all(handout_of(made, edition)) + all(handout_of(made, edition), on) {
     if file.file_name.starts_with("key") {
       expect printout.read(file.contents).words_on_rings() == []
     }

@@ -1,9 +1,8 @@
 // Sets the key's numbered sentences in columns.
+import ./handout { key_intro }
 import ./key
 import ./lettering { Block, FontSize, least_size, line_height }
 import ./rect { Rect, are_apart, is_inside, per_mm }
-
-pub const intro = "In the second picture:"
 
 const largest_size = 7 * per_mm / 2
 const least_column = 45 * per_mm
@@ -58,7 +57,7 @@ pub fn of_most(sentences: [Text], skipped: Int, area: Rect, size: FontSize) -> L
       and skipped + made.entries.size <= sentences.size
   }
 
-  heading = try lettering.wrapped(intro, size, :bold, area.width)
+  heading = try lettering.wrapped(key_intro, size, :bold, area.width)
   if heading.height() > area.height { return none }
 
   under = Rect { ..area, top: area.top + heading.height(), height: area.height - heading.height() }

@@ -5,6 +5,7 @@ import time { YearMonth }
 import ./edition { Edition }
 import ./fitted
 import ./folder
+import ./handout { Handout }
 import ./paint { Inks }
 import ./paper { Margin, Paper, PaperSize, least_width_mm }
 import ./print { Millimeters, Print }
@@ -98,7 +99,7 @@ fn main() -> u8 {
 
   options = cli.read<Options>("umbrella") catch e { return cli.report(e) }
   chosen = paper_for(options) catch e { return cli.report(e) }
-  example_number = example_for(options) catch e { return cli.report(e) }
+  example = example_for(options) catch e { return cli.report(e) }
   month = options.month else time.date(Clock.now()).year_month()
   edition = Edition { month, seed: options.seed }
   inks: Inks = if options.black_and_white { :black_and_white } else { :color }
@@ -110,14 +111,15 @@ fn main() -> u8 {
     return io.report(1, "umbrella: {system.unquoted_line(explain(no_room, print))}")
   }
 
+  handout = Handout { puzzle: made, edition, example }
   (files, last_line) = match chosen {
-    some(named) => (fitted.all(made, edition, named, example_number), named.summary())
-    none => (sheets.all(made, edition, example_number), "")
+    some(named) => (fitted.all(handout, named), named.summary())
+    none => (sheets.all(handout), "")
   }
 
   {
     folder.save(options.folder.path(), files)
-    io.write_stdout(sheets.answers(made, edition, example_number) + last_line)
+    io.write_stdout(sheets.answers(handout) + last_line)
   } catch e {
     return io.report(3, "umbrella: {e}")
   }

@@ -1,7 +1,7 @@
 // What's made from a puzzle: its files, and its answers as text.
 import markup
-import ./edition { Edition }
 import ./example
+import ./handout { Handout, key_intro, key_title, page_title }
 import ./key
 import ./paint { Inks }
 import ./puzzle { Puzzle }
@@ -28,19 +28,17 @@ const tail_depth = 10
 // Only some keys have this sheet.
 pub const continued_name = "key-continued.svg"
 
-pub const page_title = "Spot the Changed Umbrella"
-pub const key_title = "Answers"
-
-pub fn all(puzzle: Puzzle, edition: Edition, example_number: Int? = none) -> List<Sheet> {
-  picture_files(puzzle, edition) + [
-    Sheet { file_name: "page.svg", contents: puzzle_page(puzzle, edition, example_number) },
-    Sheet { file_name: "key.svg", contents: key_page(puzzle, edition) },
+pub fn all(handout: Handout) -> List<Sheet> {
+  picture_files(handout) + [
+    Sheet { file_name: "page.svg", contents: puzzle_page(handout) },
+    Sheet { file_name: "key.svg", contents: key_page(handout) },
   ]
 }
 
 // The two pictures have one title, so that they differ in nothing but their shapes.
-pub fn picture_files(puzzle: Puzzle, edition: Edition) -> List<Sheet> {
-  title = "A rainy street, {edition.label(puzzle.print)}"
+pub fn picture_files(handout: Handout) -> List<Sheet> {
+  puzzle = handout.puzzle
+  title = "A rainy street, {handout.label()}"
   first = svg.picture_file(title, puzzle.first_picture(), puzzle.print)
   second = svg.picture_file(title, puzzle.second_picture(), puzzle.print)
   [
@@ -50,11 +48,12 @@ pub fn picture_files(puzzle: Puzzle, edition: Edition) -> List<Sheet> {
 }
 
 // Both pictures, over a row of raindrops for the child to mark off.
-fn puzzle_page(puzzle: Puzzle, edition: Edition, example_number: Int? = none) -> Text {
+fn puzzle_page(handout: Handout) -> Text {
+  puzzle = handout.puzzle
   second_top = first_top + picture_height + 40
   drops_y = second_top + picture_height + 30
   var body = pictures(puzzle, second_top)
-  if example_number is some(number) {
+  if handout.example is some(number) {
     first = Rect { left: margin, top: first_top, width: picture_width, height: picture_height }
     free_top = question_y + tail_depth
     free = Rect { left: 0, top: free_top, width: sheet_width, height: drops_y - 2 - free_top }
@@ -62,37 +61,21 @@ fn puzzle_page(puzzle: Puzzle, edition: Edition, example_number: Int? = none) ->
     body.append(over_pictures(mark, second_top))
   }
 
-  body.push(raindrops(puzzle, sheet_width / 2, drops_y, picture_width, example_number))
-  body.push(centered(edition.label(puzzle.print), drops_y + 100, 28))
-  sheet(puzzle, page_title, question(puzzle, example_number), question_y, body, drops_y + 130)
-}
-
-pub fn question(puzzle: Puzzle, example_number: Int? = none) -> Text {
-  hint = if example_number is none {
-    "Fill in a raindrop for each!"
-  } else {
-    "One is ringed for you!"
-  }
-
-  "Can you find {count_of_differences(puzzle)}? {hint}"
+  body.push(raindrops(handout, sheet_width / 2, drops_y, picture_width))
+  body.push(centered(handout.label(), drops_y + 100, 28))
+  sheet(puzzle, page_title, handout.question(), question_y, body, drops_y + 130)
 }
 
 // A row that's no longer than `length`. A drop reaches from 2 units above `tips_y` to 54 below.
-pub fn raindrops(
-  puzzle: Puzzle,
-  middle: Int,
-  tips_y: Int,
-  length: Int,
-  example_number: Int? = none,
-) -> Html {
-  color = puzzle.print.inks.printed(:rain).hex()
-  count = puzzle.differences.size
+pub fn raindrops(handout: Handout, middle: Int, tips_y: Int, length: Int) -> Html {
+  color = handout.puzzle.print.inks.printed(:rain).hex()
+  count = handout.puzzle.differences.size
   spacing = min(80, length / count)
   radius = min(17, (spacing - 6) / 2)  // In a crowded row, the drops are narrower.
   var drops = List<Html>()
   for at in 0..count {
     x = middle + spacing * (2 * at + 1 - count) / 2
-    fill = if at == 0 and example_number is not none { color } else { "none" }
+    fill = if at == 0 and handout.example is not none { color } else { "none" }
     drops.push(
       "<path d='M{x},{tips_y} l{2 - radius},27 a{radius},{radius} 0 1 0 {2 * (radius - 2)},0 z' fill='{fill}' stroke='{color}' stroke-width='4' stroke-linejoin='round'/>\n"
     )
@@ -102,13 +85,14 @@ pub fn raindrops(
 }
 
 // Both pictures with their rings, since a missing thing can only be seen in the first.
-fn key_page(puzzle: Puzzle, edition: Edition) -> Text {
+fn key_page(handout: Handout) -> Text {
+  puzzle = handout.puzzle
   marks = key.marks(puzzle.differences.map(each => each.seen.ring), puzzle.print.inks)
   var body = pictures(puzzle, key_second_top) + over_pictures(marks, key_second_top)
 
   var y = key_list_y
   body.push(
-    "<text x='{margin}' y='{y}' font-size='{key_list_size}' font-weight='bold'>In the second picture:</text>\n"
+    "<text x='{margin}' y='{y}' font-size='{key_list_size}' font-weight='bold'>{key_intro}</text>\n"
   )
   for at, difference in puzzle.differences {
     y += 52
@@ -118,11 +102,7 @@ fn key_page(puzzle: Puzzle, edition: Edition) -> Text {
     )
   }
 
-  sheet(puzzle, key_title, key_subtitle(puzzle, edition), key_subtitle_y, body, y + margin)
-}
-
-pub fn key_subtitle(puzzle: Puzzle, edition: Edition) -> Text {
-  "{edition.label(puzzle.print)}: {count_of_differences(puzzle)}"
+  sheet(puzzle, key_title, handout.key_subtitle(), key_subtitle_y, body, y + margin)
 }
 
 // The key has each ring twice. One that sticks out of the first picture mustn't meet one that
@@ -195,13 +175,10 @@ pub fn lettered(inks: Inks, body: Html) -> Html {
     """
 }
 
-fn count_of_differences(puzzle: Puzzle) -> Text {
-  puzzle.differences.size.with_noun("difference", "differences")
-}
-
 // Lists the differences, with how much of each shows on paper.
-pub fn answers(puzzle: Puzzle, edition: Edition, example_number: Int? = none) -> Text {
-  var text = "{edition.label(puzzle.print)}: {count_of_differences(puzzle)} in the second picture\n"
+pub fn answers(handout: Handout) -> Text {
+  puzzle = handout.puzzle
+  var text = "{handout.key_subtitle()} in the second picture\n"
   for at, difference in puzzle.differences {
     seen = difference.seen
     percent = 100 * seen.shown / seen.whole
@@ -209,6 +186,9 @@ pub fn answers(puzzle: Puzzle, edition: Edition, example_number: Int? = none) ->
     text.add("{at + 1}. {difference.sentence} ({percent}% shows, {span} mm across)\n")
   }
 
-  if example_number is some(number) { text.add("Example: number {number} is ringed on the page\n") }
+  if handout.example is some(number) {
+    text.add("Example: number {number} is ringed on the page\n")
+  }
+
   text
 }

@@ -1,12 +1,14 @@
 // These tests use a street of three blocks, so that every number can be worked out by hand.
 import time { YearMonth }
-import ./blocks { all_missing, hat, hats, may, three_changes }
+import ./blocks { all_missing, handout_of, hat, hats, may, three_changes }
+import ./edition { Edition }
 import ./print { Millimeters, Print }
 import ./printout { Mark, Printout, each_between, read_in_units }
 
 // With one kind of quotation mark.
-fn file(name: Str, width: Millimeters = 120, example_number: Int? = none) -> Text {
-  found = all(three_changes(width), may, example_number).first_where(each => each.file_name == name)
+fn file(name: Str, width: Millimeters = 120, example: Int? = none) -> Text {
+  found = all(handout_of(three_changes(width), may, example))
+      .first_where(each => each.file_name == name)
     else panic("there is no {name}")
   found.contents.replace(`"`, "'")
 }
@@ -61,14 +63,15 @@ test "each sentence on the key has its ring's number beside it, under the pictur
 }
 
 test "the answers say how much shows, and its size at the width that's printed" {
-  expect answers(three_changes(120), may) == """
+  expect answers(handout_of(three_changes(120))) == """
     May 2027, 120 mm, color: 3 differences in the second picture
     1. The hat is missing. (70% shows, 7 mm across)
     2. The umbrella is bigger. (100% shows, 20 mm across)
     3. The bag is missing. (100% shows, 8 mm across)
 
     """
-  expect each_between(answers(three_changes(600), may), "shows, ", " mm") == ["35", "100", "40"]
+  expect each_between(answers(handout_of(three_changes(600))), "shows, ", " mm")
+    == ["35", "100", "40"]
 }
 
 test "the page fits on A5, and it and the key print their pictures at the width that was judged" {
@@ -90,7 +93,7 @@ test "the page and the key both say which puzzle they are, and how many differen
 
 test "an example has the key's ring for that number over each picture, with no number" {
   number = each(1..=3)
-  layers = each_between(file("page.svg", example_number: number), "<g transform='", "</g>")
+  layers = each_between(file("page.svg", example: number), "<g transform='", "</g>")
   expect layers.map(layer => "{layer.cut('\'').0}") == ["translate(50 190)", "translate(50 1030)"]
 
   on_key = each_between(file("key.svg"), "<circle ", "/>")[2 * number - 2..2 * number]
@@ -101,7 +104,7 @@ test "an example has the key's ring for that number over each picture, with no n
 
 test "an example fills the first raindrop and changes the question, and nothing else" {
   number = each(1..=3)
-  page = file("page.svg", example_number: number)
+  page = file("page.svg", example: number)
   expect printout.raindrop_fills(page) == ["#4f86b8", "none", "none"]
   expect read_in_units(page).lines()[1] == "Can you find 3 differences? One is ringed for you!"
 
@@ -114,13 +117,13 @@ test "an example fills the first raindrop and changes the question, and nothing 
 
   expect undone == file("page.svg")
   for name in ["first.svg", "second.svg", "key.svg"] {
-    expect file(name, example_number: number) == file(name)
+    expect file(name, example: number) == file(name)
   }
 }
 
 // How high and how low the ring reaches, for a square that's this far down the picture.
 fn reach_of_example(top: F64) -> (F64, F64) {
-  printed = read_in_units(puzzle_page(all_missing([hat(500, top, 136, 136)]), may, 1))
+  printed = read_in_units(puzzle_page(handout_of(all_missing([hat(500, top, 136, 136)]), may, 1)))
   (picture, line) = (printed.all(:picture)[0], printed.all(:ring)[1])
   (line.top - picture.top, line.bottom - picture.top)
 }
@@ -172,11 +175,12 @@ test "every sheet and the printed answers give all the options that made them" (
   print = Print { width, inks }
   made = one_change(print)
   [first, second, page, key_file] =
-    all(made, edition).map(each => each.contents) else panic("there are four files")
+    all(handout_of(made, edition)).map(each => each.contents) else panic("there are four files")
   label = read_in_units(page).lines()[2]
   expect options_from(label) == (edition, print)
   expect read_in_units(key_file).lines()[1] == "{label}: 1 difference"
-  expect answers(made, edition).lines()[0] == "{label}: 1 difference in the second picture"
+  expect answers(handout_of(made, edition)).lines()[0]
+    == "{label}: 1 difference in the second picture"
   for picture in [first, second] {
     expect each_between(picture, "<title>", "</title>") == ["A rainy street, {label}"]
   }
@@ -188,11 +192,12 @@ fn Printout.centered(self) -> List<Mark> { @all(:words).filter(each => each.spot
 test "an everyday label, the titles and the question are at full size" {
   september = Edition { month: YearMonth { year: 2027, month: 9 }, seed: 0 }
   made = one_change(Print { width: 120, inks: :black_and_white })
-  expect read_in_units(puzzle_page(made, september)).centered().map(each => each.size)
+  expect read_in_units(puzzle_page(handout_of(made, september))).centered().map(each => each.size)
     == [64.0, 36.0, 28.0]
-  expect read_in_units(key_page(made, september)).centered().map(each => each.size) == [64.0, 36.0]
+  expect read_in_units(key_page(handout_of(made, september))).centered().map(each => each.size)
+    == [64.0, 36.0]
 
-  question = read_in_units(puzzle_page(hats(30, 120), may)).centered()[1]
+  question = read_in_units(puzzle_page(handout_of(hats(30, 120)))).centered()[1]
   expect question.text.starts_with("Can you find 30 differences? Fill") and question.size == 36.0
 }
 
@@ -201,7 +206,7 @@ test "however long the seed and the width are, each line fits, on a sheet of the
   seed = each(12, 88_888_888, Int.min_value())
   edition = Edition { month: YearMonth { year: 2027, month: 9 }, seed }
   made = one_change(Print { width: each(120, Int.max_value()), inks: each(Inks.all) })
-  (page, key_file) = (puzzle_page(made, edition), key_page(made, edition))
+  (page, key_file) = (puzzle_page(handout_of(made, edition)), key_page(handout_of(made, edition)))
   expect page.contains(`viewBox="0 0 1300 1990"`) and key_file.contains(`viewBox="0 0 1300 2072"`)
   for line in read_in_units(page).centered() + read_in_units(key_file).centered() {
     expect line.size >= 20.0
@@ -213,7 +218,7 @@ fn check_raindrops_stand_apart(count: Int) {
   made = all_missing(
     List.filled_by(count, at => hat(F64(30 + 115 * (at % 10)), F64(30 + 115 * (at / 10)), 40, 20))
   )
-  drops = read_in_units(puzzle_page(made, may)).all(:raindrop)
+  drops = read_in_units(puzzle_page(handout_of(made))).all(:raindrop)
   expect drops.size == count and drops[0].left > 0.0
   for at in 1..count { expect drops[at - 1].right < drops[at].left }
 }
