@@ -2,6 +2,7 @@ import cli
 import io
 import system
 import time { YearMonth }
+import ./answers
 import ./edition { Edition }
 import ./fitted
 import ./folder
@@ -112,14 +113,14 @@ fn main() -> u8 {
   }
 
   handout = Handout { puzzle: made, edition, example }
-  (files, last_line) = match chosen {
-    some(named) => (fitted.all(handout, named), named.summary())
-    none => (sheets.all(handout), "")
+  files = match chosen {
+    some(named) => fitted.all(handout, named)
+    none => sheets.all(handout)
   }
 
   {
     folder.save(options.folder.path(), files)
-    io.write_stdout(sheets.answers(handout) + last_line)
+    io.write_stdout(answers.text(handout, chosen))
   } catch e {
     return io.report(3, "umbrella: {e}")
   }

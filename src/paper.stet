@@ -124,8 +124,3 @@ pub fn Paper.room(self) -> Rect {
     height: per_mm * (@size.height - 2 * @margin),
   }
 }
-
-// The line that follows the printed answers.
-pub fn Paper.summary(self) -> Text {
-  "Paper: {@size.width} x {@size.height} mm, pictures {@arrangement.words}\n"
-}

@@ -1,4 +1,4 @@
-// What's made from a puzzle: its files, and its answers as text.
+// A puzzle's files.
 import markup
 import ./example
 import ./handout { Handout, key_intro, key_title, page_title }
@@ -173,22 +173,4 @@ pub fn lettered(inks: Inks, body: Html) -> Html {
     {body}</g>
 
     """
-}
-
-// Lists the differences, with how much of each shows on paper.
-pub fn answers(handout: Handout) -> Text {
-  puzzle = handout.puzzle
-  var text = "{handout.key_subtitle()} in the second picture\n"
-  for at, difference in puzzle.differences {
-    seen = difference.seen
-    percent = 100 * seen.shown / seen.whole
-    span = (F64(seen.span) * puzzle.print.unit_mm()).to_fixed(0)
-    text.add("{at + 1}. {difference.sentence} ({percent}% shows, {span} mm across)\n")
-  }
-
-  if handout.example is some(number) {
-    text.add("Example: number {number} is ringed on the page\n")
-  }
-
-  text
 }

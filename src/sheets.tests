@@ -1,5 +1,6 @@
 // These tests use a street of three blocks, so that every number can be worked out by hand.
 import time { YearMonth }
+import ./answers
 import ./blocks { all_missing, handout_of, hat, hats, may, three_changes }
 import ./edition { Edition }
 import ./print { Millimeters, Print }
@@ -60,18 +61,6 @@ test "each sentence on the key has its ring's number beside it, under the pictur
   expect rows.map(row => row[1].spot.1) == [2022.0, 2074.0, 2126.0]
   expect (printed.width, printed.height) == (1300.0, 2176.0)
   expect printed.all(:badge).size == 3 * 3
-}
-
-test "the answers say how much shows, and its size at the width that's printed" {
-  expect answers(handout_of(three_changes(120))) == """
-    May 2027, 120 mm, color: 3 differences in the second picture
-    1. The hat is missing. (70% shows, 7 mm across)
-    2. The umbrella is bigger. (100% shows, 20 mm across)
-    3. The bag is missing. (100% shows, 8 mm across)
-
-    """
-  expect each_between(answers(handout_of(three_changes(600))), "shows, ", " mm")
-    == ["35", "100", "40"]
 }
 
 test "the page fits on A5, and it and the key print their pictures at the width that was judged" {
@@ -179,7 +168,7 @@ test "every sheet and the printed answers give all the options that made them" (
   label = read_in_units(page).lines()[2]
   expect options_from(label) == (edition, print)
   expect read_in_units(key_file).lines()[1] == "{label}: 1 difference"
-  expect answers(handout_of(made, edition)).lines()[0]
+  expect answers.text(handout_of(made, edition), none).lines()[0]
     == "{label}: 1 difference in the second picture"
   for picture in [first, second] {
     expect each_between(picture, "<title>", "</title>") == ["A rainy street, {label}"]
