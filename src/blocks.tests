@@ -36,6 +36,8 @@ pub fn all_missing(hats: [Part], print: Print = in_color) -> Puzzle {
   puzzle_of(hats, hats.size, print: print)
 }
 
+pub fn one_change(print: Print) -> Puzzle { all_missing([hat(400, 300, 200, 100)], print) }
+
 // Up to 48 differences, which can be seen at any width from 70 mm. Rings stick out on every side.
 pub fn hats(count: Int, width: Millimeters, inks: Inks = :color, name: Str = "Hat") -> Puzzle {
   grid = List.filled_by(

@@ -1,6 +1,7 @@
 // Breaks words into lines that fit on paper. The reader's computer picks the font, so there's room
 // for a wide one.
 import markup
+import ./paint { Inks }
 import ./rect { per_mm }
 
 pub const least_size = 5 * per_mm / 2
@@ -26,6 +27,8 @@ table character_width(character: u8) -> Int {
 
 const typewriter_width = 61
 
+// This is the most that a line could take, since on named paper it mustn't reach into the margins
+// at all. Sheets without paper have room to spare, and make do with an average.
 fn line_width(line: Str, size: FontSize, weight: Weight) -> Int {
   percent = max(line.bytes.sum(each => character_width(each)), typewriter_width * line.size)
   (size * percent * weight.width_percent).ceil_div(100 * 100)
@@ -76,4 +79,13 @@ pub fn Block.drawn(self, anchor: Anchor, x: Int, top: Int) -> Html {
   }
 
   "{drawn}"
+}
+
+// Gives the words in `body` their font and their ink.
+pub fn inked(inks: Inks, body: Html) -> Html {
+  """
+    <g font-family="Trebuchet MS, Arial, sans-serif" fill="{inks.printed(:ink).hex()}">
+    {body}</g>
+
+    """
 }

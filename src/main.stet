@@ -4,7 +4,6 @@ import system
 import time { YearMonth }
 import ./answers
 import ./edition { Edition }
-import ./fitted
 import ./folder
 import ./handout { Handout }
 import ./paint { Inks }
@@ -113,13 +112,8 @@ fn main() -> u8 {
   }
 
   handout = Handout { puzzle: made, edition, example }
-  files = match chosen {
-    some(named) => fitted.all(handout, named)
-    none => sheets.all(handout)
-  }
-
   {
-    folder.save(options.folder.path(), files)
+    folder.save(options.folder.path(), sheets.all(handout, chosen))
     io.write_stdout(answers.text(handout, chosen))
   } catch e {
     return io.report(3, "umbrella: {e}")

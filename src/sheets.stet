@@ -1,42 +1,27 @@
-// A puzzle's files.
-import markup
-import ./example
-import ./handout { Handout, key_intro, key_title, page_title }
-import ./key
-import ./paint { Inks }
-import ./puzzle { Puzzle }
-import ./rect { Rect }
-import ./ring { Ring }
-import ./shape { picture_height, picture_width }
+// A puzzle's files. The page and the key are laid out in one of two ways, and the rest is shared.
+import ./handout { Handout }
+import ./paper { Paper }
 import ./svg
+import ./with_paper
+import ./without_paper
 
 pub data Sheet { file_name: Text, contents: Text }
-
-// The page and the key are laid out in picture units. A margin has room for a ring's overhang.
-pub const margin = 50
-const sheet_width = picture_width + 2 * margin
-const question_y = 140
-const first_top = 190
-const key_subtitle_y = first_top - margin - tail_depth
-const key_second_top = first_top + picture_height + 2 * margin
-const key_list_y = key_second_top + picture_height + margin + 30
-const key_list_size = 34
-
-// The tails of a subtitle's letters reach less than this far under its line.
-const tail_depth = 10
 
 // Only some keys have this sheet.
 pub const continued_name = "key-continued.svg"
 
-pub fn all(handout: Handout) -> List<Sheet> {
-  picture_files(handout) + [
-    Sheet { file_name: "page.svg", contents: puzzle_page(handout) },
-    Sheet { file_name: "key.svg", contents: key_page(handout) },
-  ]
+pub fn all(handout: Handout, on: Paper?) -> List<Sheet> {
+  picture_files(handout) + match on {
+    some(named) => {
+      (key, continued) = with_paper.key_sheets(handout, named)
+      page_and_key(with_paper.page(handout, named), key, continued)
+    }
+    none => page_and_key(without_paper.page(handout), without_paper.key_sheet(handout), none)
+  }
 }
 
 // The two pictures have one title, so that they differ in nothing but their shapes.
-pub fn picture_files(handout: Handout) -> List<Sheet> {
+fn picture_files(handout: Handout) -> List<Sheet> {
   puzzle = handout.puzzle
   title = "A rainy street, {handout.label()}"
   first = svg.picture_file(title, puzzle.first_picture(), puzzle.print)
@@ -47,130 +32,11 @@ pub fn picture_files(handout: Handout) -> List<Sheet> {
   ]
 }
 
-// Both pictures, over a row of raindrops for the child to mark off.
-fn puzzle_page(handout: Handout) -> Text {
-  puzzle = handout.puzzle
-  second_top = first_top + picture_height + 40
-  drops_y = second_top + picture_height + 30
-  var body = pictures(puzzle, second_top)
-  if handout.example is some(number) {
-    first = Rect { left: margin, top: first_top, width: picture_width, height: picture_height }
-    free_top = question_y + tail_depth
-    free = Rect { left: 0, top: free_top, width: sheet_width, height: drops_y - 2 - free_top }
-    mark = example.mark(puzzle, number, first, Rect { ..first, top: second_top }, free)
-    body.append(over_pictures(mark, second_top))
-  }
-
-  body.push(raindrops(handout, sheet_width / 2, drops_y, picture_width))
-  body.push(centered(handout.label(), drops_y + 100, 28))
-  sheet(puzzle, page_title, handout.question(), question_y, body, drops_y + 130)
-}
-
-// A row that's no longer than `length`. A drop reaches from 2 units above `tips_y` to 54 below.
-pub fn raindrops(handout: Handout, middle: Int, tips_y: Int, length: Int) -> Html {
-  color = handout.puzzle.print.inks.printed(:rain).hex()
-  count = handout.puzzle.differences.size
-  spacing = min(80, length / count)
-  radius = min(17, (spacing - 6) / 2)  // In a crowded row, the drops are narrower.
-  var drops = List<Html>()
-  for at in 0..count {
-    x = middle + spacing * (2 * at + 1 - count) / 2
-    fill = if at == 0 and handout.example is not none { color } else { "none" }
-    drops.push(
-      "<path d='M{x},{tips_y} l{2 - radius},27 a{radius},{radius} 0 1 0 {2 * (radius - 2)},0 z' fill='{fill}' stroke='{color}' stroke-width='4' stroke-linejoin='round'/>\n"
-    )
-  }
-
-  "{drops}"
-}
-
-// Both pictures with their rings, since a missing thing can only be seen in the first.
-fn key_page(handout: Handout) -> Text {
-  puzzle = handout.puzzle
-  marks = key.marks(puzzle.differences.map(each => each.seen.ring), puzzle.print.inks)
-  var body = pictures(puzzle, key_second_top) + over_pictures(marks, key_second_top)
-
-  var y = key_list_y
-  body.push(
-    "<text x='{margin}' y='{y}' font-size='{key_list_size}' font-weight='bold'>{key_intro}</text>\n"
-  )
-  for at, difference in puzzle.differences {
-    y += 52
-    body.push(key.badge(at + 1, (F64(margin + 22), F64(y - 11)), puzzle.print.inks))
-    body.push(
-      "<text x='{margin + 60}' y='{y}' font-size='{key_list_size}'>{difference.sentence}</text>\n"
-    )
-  }
-
-  sheet(puzzle, key_title, handout.key_subtitle(), key_subtitle_y, body, y + margin)
-}
-
-// The key has each ring twice. One that sticks out of the first picture mustn't meet one that
-// sticks out of the second, run off the side of the sheet, or reach the words above or below.
-pub proof fn rings_keep_to_their_pictures(upper: Ring, lower: Ring, x: Int, y: Int) {
-  require puzzle.stays_near_picture(upper), puzzle.stays_near_picture(lower)
-
-  spec is_on_upper = ring.covers(upper, x - margin, y - first_top)
-  spec is_on_lower = ring.covers(lower, x - margin, y - key_second_top)
-  claim not (is_on_upper and is_on_lower)
-  claim if is_on_upper or is_on_lower { 0 <= x <= sheet_width }
-  claim if is_on_upper or is_on_lower {
-    key_subtitle_y + tail_depth < y < key_list_y - key_list_size
-  }
-
-  // Each ring stays within a margin of its own picture, and two margins lie between the pictures.
-  within_margin(upper, x - margin, y - first_top)
-  within_margin(lower, x - margin, y - key_second_top)
-}
-
-proof fn within_margin(answer: Ring, x: Int, y: Int) {
-  require puzzle.stays_near_picture(answer)
-  claim if ring.covers(answer, x, y) {
-    -margin < x < picture_width + margin and -margin < y < picture_height + margin
-  }
-}
-
-fn pictures(puzzle: Puzzle, second_top: Int) -> List<Html> {
-  [
-    svg.picture(puzzle.first_picture(), puzzle.print.inks, margin, first_top),
-    svg.picture(puzzle.second_picture(), puzzle.print.inks, margin, second_top),
+fn page_and_key(take page: Text, take key: Text, take continued: Text?) -> List<Sheet> {
+  var files: List<Sheet> = [
+    Sheet { file_name: "page.svg", contents: page },
+    Sheet { file_name: "key.svg", contents: key },
   ]
-}
-
-fn over_pictures(marks: Html, second_top: Int) -> List<Html> {
-  [first_top, second_top].map(top => "<g transform='translate({margin} {top})'>\n{marks}</g>\n")
-}
-
-// The reader's computer picks the font. In a wide one, a line that's half digits takes about this
-// share of the font size for each character.
-const character_width_percent = 58
-
-// A line that would be wider than the pictures is set smaller.
-fn centered(words: Str, y: Int, usual_size: Int) -> Html {
-  size = min(usual_size, 100 * picture_width / (character_width_percent * words.size))
-  "<text x='{sheet_width / 2}' y='{y}' font-size='{size}' text-anchor='middle'>{words}</text>\n"
-}
-
-fn sheet(
-  puzzle: Puzzle,
-  title: Str,
-  subtitle: Str,
-  subtitle_y: Int,
-  body: [Html],
-  height: Int,
-) -> Text {
-  contents = lettered(puzzle.print.inks, """
-    <g font-weight="bold">{centered(title, subtitle_y - 56, 64)}</g>
-    {centered(subtitle, subtitle_y, 36)}{body}
-    """)
-  svg.document(title, :larger_paper, sheet_width, height, puzzle.print.unit_mm(), contents)
-}
-
-// Gives the words in `body` their font and their ink.
-pub fn lettered(inks: Inks, body: Html) -> Html {
-  """
-    <g font-family="Trebuchet MS, Arial, sans-serif" fill="{inks.printed(:ink).hex()}">
-    {body}</g>
-
-    """
+  if continued is some(contents) { files.push(Sheet { file_name: continued_name, contents }) }
+  files
 }

@@ -8,6 +8,7 @@ import ./print { Millimeters, Print }
 import ./printout { Mark, Printout, hair }
 import ./puzzle { Puzzle }
 import ./ring { Ring }
+import ./sheets
 
 const longest = Edition { month: YearMonth { year: 2027, month: 9 }, seed: Int.min_value() }
 
@@ -54,6 +55,12 @@ fn some_paper(edit rng: random.Rng) -> Paper {
   }
 }
 
+// What's in first.svg and second.svg.
+fn pictures_alone(made: Puzzle, edition: Edition) -> List<Text> {
+  files = sheets.all(handout_of(made, edition), none)[..2]
+  files.flat_map(file => printout.read(file.contents).marks.map(each => each.text))
+}
+
 test "on any paper, the page is whole, and has the puzzle's pictures at their width" (
   seed: Int,
   edition: Edition,
@@ -71,9 +78,7 @@ test "on any paper, the page is whole, and has the puzzle's pictures at their wi
   expect printed.words()
     == "Spot the Changed Umbrella {handout_of(made).question()} {edition.label(made.print)}"
 
-  alone = sheets.picture_files(handout_of(made, edition))
-    .flat_map(each => printout.read(each.contents).marks)
-  expect printed.all(:picture).map(each => each.text) == alone.map(each => each.text)
+  expect printed.all(:picture).map(each => each.text) == pictures_alone(made, edition)
   for picture in printed.all(:picture) {
     expect (picture.right - picture.left - F64(width)).abs() < hair
     expect (picture.bottom - picture.top - F64(width) / 1.5).abs() < hair
@@ -155,7 +160,7 @@ test "on any paper, an example's ring is the key's, and runs into nothing" (
 test "on paper, an example fills the first raindrop, and leaves the other files alone" {
   (made, on) = (hats(20, 80, :black_and_white), paper_of("80x147", 0))
   (with_example, plain) =
-    (all(handout_of(made, longest, 20), on), all(handout_of(made, longest), on))
+    (sheets.all(handout_of(made, longest, 20), on), sheets.all(handout_of(made, longest), on))
   expect with_example.size == 5 and with_example[2].file_name == "page.svg"
   expect with_example[..2] == plain[..2] and with_example[3..] == plain[3..]
 
@@ -174,7 +179,7 @@ fn reading(printed: Printout) -> Text {
 
 // Checks all that a key has to be, and returns how many sheets it has.
 fn check_key(made: Puzzle, edition: Edition, on: Paper) -> Int {
-  files = key_sheets(handout_of(made, edition), on)
+  files = sheets.all(handout_of(made, edition), on)[3..]
   names: List<Text> = ["key.svg", "key-continued.svg"]
   expect files.map(each => each.file_name) == names[..files.size]
 
@@ -195,9 +200,7 @@ fn check_key(made: Puzzle, edition: Edition, on: Paper) -> Int {
   for at, difference in made.differences { expected.add(" {at + 1} {difference.sentence}") }
   expect named == expected
 
-  alone = sheets.picture_files(handout_of(made, edition))
-    .flat_map(each => printout.read(each.contents).marks)
-  expect printed[0].all(:picture).map(each => each.text) == alone.map(each => each.text)
+  expect printed[0].all(:picture).map(each => each.text) == pictures_alone(made, edition)
   for at, mark in printed[0].marks {
     if mark.kind == :picture { check_rings(mark, printed[0].marks[at + 1..], made) }
   }
@@ -265,7 +268,8 @@ test "with or without paper, the key's words are clear of every ring and number"
   var rng = random.new(seed)
   on = some_paper(edit rng)
   made = squares_by_the_words(side, rng.between(10, 440), Print { width: on.greatest_width, inks })
-  for file in sheets.all(handout_of(made, edition)) + all(handout_of(made, edition), on) {
+  for file in sheets.all(handout_of(made, edition), none)
+      + sheets.all(handout_of(made, edition), on) {
     if file.file_name.starts_with("key") {
       expect printout.read(file.contents).words_on_rings() == []
     }

@@ -1,4 +1,5 @@
-// A puzzle's files, with the page and the key drawn on paper that was named.
+// Draws the page and the key for a run with --paper, on sheets that are the paper's size.
+// without_paper.stet is the alternative.
 import markup
 import ./example
 import ./handout { Handout, key_title, page_title }
@@ -9,18 +10,13 @@ import ./listing { Listing }
 import ./page_layout
 import ./paint { Inks }
 import ./paper { Paper }
+import ./raindrops
 import ./rect { Rect, per_mm }
 import ./shape { Shape, picture_width }
-import ./sheets { Sheet }
 import ./svg
+import ./without_paper
 
-pub fn all(handout: Handout, on: Paper) -> List<Sheet> {
-  sheets.picture_files(handout)
-    + [Sheet { file_name: "page.svg", contents: page(handout, on) }]
-    + key_sheets(handout, on)
-}
-
-fn page(handout: Handout, on: Paper) -> Text {
+pub fn page(handout: Handout, on: Paper) -> Text {
   puzzle = handout.puzzle
   layout = page_layout.arrange(on, puzzle.print.width)
   (head, foot, mm) = (layout.head, layout.foot, layout.grown_mm)
@@ -31,7 +27,7 @@ fn page(handout: Handout, on: Paper) -> Text {
   title_top = head.top + (head.height - title.height() - question.height()) / 3
 
   // The raindrops are drawn in tenths of a millimeter, and take the foot's first 8 mm.
-  drops = sheets.raindrops(handout, 0, 24, 10 * foot.width / mm)
+  drops = raindrops.row(handout, 0, 24, 10 * foot.width / mm)
   label = set(handout.label(), 3 * mm, :normal, foot.width, 7 * mm)
   label_top = foot.top + 8 * mm + (7 * mm - label.height()) / 2
 
@@ -53,7 +49,8 @@ fn page(handout: Handout, on: Paper) -> Text {
   ])
 }
 
-fn key_sheets(handout: Handout, on: Paper) -> List<Sheet> {
+// Returns the key, and the sheet that it's continued on if it needs one.
+pub fn key_sheets(handout: Handout, on: Paper) -> (Text, Text?) {
   puzzle = handout.puzzle
   inks = puzzle.print.inks
   (heading, body) = key_heading(handout.key_subtitle(), on.room())
@@ -66,8 +63,7 @@ fn key_sheets(handout: Handout, on: Paper) -> List<Sheet> {
     ringed(layout.second, puzzle.second_picture(), marks, inks),
     listed(layout.listed, inks),
   ]
-  rest = layout.continued
-    else return [Sheet { file_name: "key.svg", contents: sheet(key_title, on, inks, first) }]
+  rest = layout.continued else return (sheet(key_title, on, inks, first), none)
 
   last_line = line_height(least_size)
   notice = set(
@@ -77,13 +73,10 @@ fn key_sheets(handout: Handout, on: Paper) -> List<Sheet> {
     body.width,
     last_line,
   ).drawn(:middle, body.middle(), body.bottom() - last_line)
-  [
-    Sheet { file_name: "key.svg", contents: sheet(key_title, on, inks, first + [notice]) },
-    Sheet {
-      file_name: sheets.continued_name,
-      contents: sheet(key_title, on, inks, [heading, listed(rest, inks)]),
-    },
-  ]
+  (
+    sheet(key_title, on, inks, first + [notice]),
+    sheet(key_title, on, inks, [heading, listed(rest, inks)]),
+  )
 }
 
 // Also returns the room that's left under it.
@@ -98,9 +91,14 @@ fn key_heading(words: Str, room: Rect) -> (Html, Rect) {
 
 // `place` includes a border around the picture, for the rings and numbers that stick out of it.
 fn ringed(place: Rect, shapes: [Shape], marks: Html, inks: Inks) -> Html {
-  scale = F64(place.width) / F64(picture_width + 2 * sheets.margin)
+  scale = F64(place.width) / F64(picture_width + 2 * without_paper.margin)
   drawing = marked(shapes, marks, inks)
-  placed(place.left, place.top, scale, placed(sheets.margin, sheets.margin, 1, drawing))
+  placed(
+    place.left,
+    place.top,
+    scale,
+    placed(without_paper.margin, without_paper.margin, 1, drawing),
+  )
 }
 
 fn marked(shapes: [Shape], marks: Html, inks: Inks) -> Html {
@@ -139,6 +137,6 @@ fn placed(x: Int, y: Int, scale: F64, drawing: Html) -> Html {
 
 fn sheet(title: Str, on: Paper, inks: Inks, body: [Html]) -> Text {
   (width, height) = (per_mm * on.size.width, per_mm * on.size.height)
-  contents = sheets.lettered(inks, "{body}")
+  contents = lettering.inked(inks, "{body}")
   svg.document(title, :paper_of_its_size, width, height, 1.0 / F64(per_mm), contents)
 }
