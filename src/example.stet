@@ -1,15 +1,18 @@
 // The difference that's ringed on the page, to show what the puzzle wants.
 import markup
-import ./key
+import math { tau }
+import ./key { accent, line_radius, lining_radius, lining_width, round_ring }
+import ./paint { Inks }
 import ./puzzle { Puzzle }
 import ./rect { Rect, is_inside }
-import ./ring { Ring }
-import ./shape { picture_height, picture_width }
+import ./ring { Ring, line_width }
+import ./shape { Point, picture_height, picture_width }
+import ./svg
 
 // What to draw over each of the page's pictures, in a picture's own units. `first` and `second` are
 // their frames on the sheet, and `free` is the space around them that has nothing else in it.
 pub fn mark(puzzle: Puzzle, number: Int, first: Rect, second: Rect, free: Rect) -> Html {
-  key.ring_within(room(first, second, free), ring_of(puzzle, number), puzzle.print.inks)
+  ring_within(room(first, second, free), ring_of(puzzle, number), puzzle.print.inks)
 }
 
 fn ring_of(puzzle: Puzzle, number: Int) -> Ring {
@@ -73,3 +76,34 @@ spec fn keeps_clear(reach: Rect, own: Rect, other: Rect, free: Rect) -> Bool {
 
 // A length on the sheet, in the units of the picture that's in this frame. It's rounded down.
 fn in_units(length: Int, frame: Rect) -> Int { length * picture_width / frame.width }
+
+// The key's ring, with no number. Where it would leave `room`, it runs along the edge instead.
+fn ring_within(room: Rect, own: Ring, inks: Inks) -> Html {
+  (x, y, reach) = (own.center.x, own.center.y, own.radius + line_width)
+  fits_across = room.left + reach <= x <= room.right() - reach
+  fits_down = room.top + reach <= y <= room.bottom() - reach
+  if fits_across and fits_down { return round_ring(own, inks) }
+
+  // On a flat side, the lining lies under the line, so that it hides no more of the difference.
+  lining = svg.point_list(flattened(room, own, lining_radius(own)))
+  line = svg.point_list(flattened(room, own, line_radius(own)))
+  """
+    <polygon points="{lining}" fill="none" stroke="#ffffff" stroke-width="{lining_width}" stroke-linejoin="round"/>
+    <polygon class="answer" points="{line}" fill="none" stroke="{accent(inks)}" stroke-width="{line_width}" stroke-linejoin="round"/>
+
+    """
+}
+
+// A circle around the ring's center, pressed in wherever a line along it would leave `room`.
+fn flattened(room: Rect, own: Ring, radius: F64) -> List<Point> {
+  inset = F64(line_width) / 2.0
+  List.filled_by(120, step => {
+    angle = tau * F64(step) / 120.0
+    x = F64(own.center.x) + radius * angle.cos()
+    y = F64(own.center.y) + radius * angle.sin()
+    (
+      x.clamp(F64(room.left) + inset, F64(room.right()) - inset),
+      y.clamp(F64(room.top) + inset, F64(room.bottom()) - inset),
+    )
+  })
+}

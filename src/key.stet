@@ -1,23 +1,21 @@
-// Draws the key's numbered rings, and the page's example of one, in a picture's own units.
+// Draws the key's numbered rings, in a picture's own units.
 import markup
 import math { tau }
 import ./paint { Inks }
 import ./puzzle { overhang }
-import ./rect { Rect }
 import ./ring { Ring, line_width }
 import ./shape { Point, picture_height, picture_width }
-import ./svg
 
 const badge_radius = 22.0
 const badge_edge = 3.0
 pub const number_size = 28
 
 // A ring is lined with white, so that it stands out from the street.
-const lining_width = 6
+pub const lining_width = 6
 
-fn lining_radius(own: Ring) -> F64 { F64(own.radius - 1) }
+pub fn lining_radius(own: Ring) -> F64 { F64(own.radius - 1) }
 
-fn line_radius(own: Ring) -> F64 { F64(own.radius) + F64(line_width) / 2.0 }
+pub fn line_radius(own: Ring) -> F64 { F64(own.radius) + F64(line_width) / 2.0 }
 
 // The rings, with their numbers.
 pub fn marks(rings: [Ring], inks: Inks) -> Html {
@@ -26,7 +24,7 @@ pub fn marks(rings: [Ring], inks: Inks) -> Html {
   "{drawn}"
 }
 
-fn round_ring(own: Ring, inks: Inks) -> Html {
+pub fn round_ring(own: Ring, inks: Inks) -> Html {
   (x, y) = (own.center.x, own.center.y)
   """
     <circle cx="{x}" cy="{y}" r="{lining_radius(own)}" fill="none" stroke="#ffffff" stroke-width="{lining_width}"/>
@@ -35,38 +33,7 @@ fn round_ring(own: Ring, inks: Inks) -> Html {
     """
 }
 
-// One ring, with no number. Where it would leave `room`, it runs along the edge instead.
-pub fn ring_within(room: Rect, own: Ring, inks: Inks) -> Html {
-  (x, y, reach) = (own.center.x, own.center.y, own.radius + line_width)
-  fits_across = room.left + reach <= x <= room.right() - reach
-  fits_down = room.top + reach <= y <= room.bottom() - reach
-  if fits_across and fits_down { return round_ring(own, inks) }
-
-  // On a flat side, the lining lies under the line, so that it hides no more of the difference.
-  lining = svg.point_list(flattened(room, own, lining_radius(own)))
-  line = svg.point_list(flattened(room, own, line_radius(own)))
-  """
-    <polygon points="{lining}" fill="none" stroke="#ffffff" stroke-width="{lining_width}" stroke-linejoin="round"/>
-    <polygon class="answer" points="{line}" fill="none" stroke="{accent(inks)}" stroke-width="{line_width}" stroke-linejoin="round"/>
-
-    """
-}
-
-// A circle around the ring's center, pressed in wherever a line along it would leave `room`.
-fn flattened(room: Rect, own: Ring, radius: F64) -> List<Point> {
-  inset = F64(line_width) / 2.0
-  List.filled_by(120, step => {
-    angle = tau * F64(step) / 120.0
-    x = F64(own.center.x) + radius * angle.cos()
-    y = F64(own.center.y) + radius * angle.sin()
-    (
-      x.clamp(F64(room.left) + inset, F64(room.right()) - inset),
-      y.clamp(F64(room.top) + inset, F64(room.bottom()) - inset),
-    )
-  })
-}
-
-fn accent(inks: Inks) -> Text { inks.printed(:crimson).hex() }
+pub fn accent(inks: Inks) -> Text { inks.printed(:crimson).hex() }
 
 pub fn badge(number: Int, spot: Point, inks: Inks) -> Html {
   (x, y) = spot

@@ -1,5 +1,4 @@
 import random
-import ./printout
 import ./ring { ring_at }
 
 test "a ring's line runs from its radius outward, and the rings are numbered in order" {
@@ -7,6 +6,9 @@ test "a ring's line runs from its radius outward, and the rings are numbered in 
   expect drawn.contains(`cx="100" cy="200" r="43.5" fill="none" stroke="#000000" stroke-width="7"`)
   expect drawn.cut_text(">1</text>").1 is some(rest) and rest.contains(">2</text>")
 }
+
+// Where the number goes, on a key that has just this ring.
+pub fn only_badge_spot(own: Ring) -> Point { badge_spots([own])[0] }
 
 test "a number keeps away from the next ring, and from the corner" {
   expect badge_spots([ring_at(500, 400, 40), ring_at(600, 400, 40)])
@@ -62,41 +64,4 @@ fn crowded_rings(seed: Int) -> List<Ring> {
 
 test "however crowded the key is, each number touches its own ring and nothing else" (seed: Int) {
   expect unclear_numbers(crowded_rings(seed)) == []
-}
-
-const picture = Rect { left: 0, top: 0, width: 1200, height: 800 }
-
-test "a ring that has room, if only just, is the key's without its number" {
-  (own, inks) = (each(ring_at(47, 47, 40), ring_at(1153, 753, 40)), each(Inks.all))
-  expect ring_within(picture, own, inks).into_text() + badge(1, badge_spots([own])[0], inks).text()
-    == marks([own], inks).into_text()
-}
-
-test "a ring that lacks room is flat along that edge, and the key's everywhere else" {
-  own = each(
-    ring_at(46, 400, 40),
-    ring_at(1154, 400, 40),
-    ring_at(600, 46, 40),
-    ring_at(600, 754, 40),
-    ring_at(125, 125, 162),
-    ring_at(1190, 790, 40),
-  )
-  drawn = ring_within(picture, own, :color)
-  expect drawn.text().contains(`stroke="#ffffff" stroke-width="6"`)
-  expect drawn.text().contains(`stroke="#c8104b" stroke-width="7"`)
-
-  [lining, line] = printout.polygons(drawn.text()) else panic("it has a lining and a line")
-  for (points, radius) in [(lining, F64(own.radius) - 1.0), (line, F64(own.radius) + 3.5)] {
-    for (x, y) in points {
-      to_edge = min(min(x, 1200.0 - x), min(y, 800.0 - y))
-      bulge = (x - F64(own.center.x)).hypot(y - F64(own.center.y)) - radius
-      expect to_edge >= 3.5 and bulge < 0.1 and (to_edge == 3.5 or bulge > -0.1)
-    }
-  }
-
-  // It goes the whole way round, in short steps.
-  for at, (x, y) in line {
-    (next_x, next_y) = line[(at + 1) % line.size]
-    expect (x - next_x).hypot(y - next_y) < F64(own.radius) / 10.0
-  }
 }
