@@ -2,7 +2,12 @@
 import markup
 import ./handout { Handout }
 
-// A row that's no longer than `length`. A drop reaches from 2 units above `tips_y` to 54 below.
+const line_width = 4
+
+// How high a row reaches, counting the line around its tips.
+pub fn top(tips_y: Int) -> Int { tips_y - line_width / 2 }
+
+// A row that's no longer than `length`. It reaches 54 units below `tips_y`.
 pub fn row(handout: Handout, middle: Int, tips_y: Int, length: Int) -> Html {
   color = handout.puzzle.print.inks.printed(:rain).hex()
   count = handout.puzzle.differences.size
@@ -13,7 +18,7 @@ pub fn row(handout: Handout, middle: Int, tips_y: Int, length: Int) -> Html {
     x = middle + spacing * (2 * at + 1 - count) / 2
     fill = if at == 0 and handout.example is not none { color } else { "none" }
     drops.push(
-      "<path d='M{x},{tips_y} l{2 - radius},27 a{radius},{radius} 0 1 0 {2 * (radius - 2)},0 z' fill='{fill}' stroke='{color}' stroke-width='4' stroke-linejoin='round'/>\n"
+      "<path d='M{x},{tips_y} l{2 - radius},27 a{radius},{radius} 0 1 0 {2 * (radius - 2)},0 z' fill='{fill}' stroke='{color}' stroke-width='{line_width}' stroke-linejoin='round'/>\n"
     )
   }
 

@@ -16,6 +16,10 @@ import ./shape { Shape, picture_width }
 import ./svg
 import ./without_paper
 
+// The raindrops are drawn in units of their own, from the top of the page's foot.
+const drop_units_per_mm = 10
+const drop_tips_y = 24
+
 pub fn page(handout: Handout, on: Paper) -> Text {
   puzzle = handout.puzzle
   layout = page_layout.arrange(on, puzzle.print.width)
@@ -26,14 +30,16 @@ pub fn page(handout: Handout, on: Paper) -> Text {
   question = set(handout.question(), 4 * mm, :normal, head.width, 7 * mm)
   title_top = head.top + (head.height - title.height() - question.height()) / 3
 
-  // The raindrops are drawn in tenths of a millimeter, and take the foot's first 8 mm.
-  drops = raindrops.row(handout, 0, 24, 10 * foot.width / mm)
+  // The raindrops take the foot's first 8 mm.
+  drops = raindrops.row(handout, 0, drop_tips_y, drop_units_per_mm * foot.width / mm)
   label = set(handout.label(), 3 * mm, :normal, foot.width, 7 * mm)
   label_top = foot.top + 8 * mm + (7 * mm - label.height()) / 2
 
-  // An example's ring has to keep between the question and the raindrops' tips.
+  // An example's ring has to keep between the question and the last whole millimeter above the
+  // raindrops.
   free_top = title_top + title.height() + question.height()
-  free = Rect { ..head, top: free_top, height: foot.top + 2 * mm - free_top }
+  free_bottom = foot.top + mm * (raindrops.top(drop_tips_y) / drop_units_per_mm)
+  free = Rect { ..head, top: free_top, height: free_bottom - free_top }
   mark: Html = match handout.example {
     some(number) => example.mark(puzzle, number, layout.first, layout.second, free)
     none => ""
@@ -44,7 +50,7 @@ pub fn page(handout: Handout, on: Paper) -> Text {
     question.drawn(:middle, head.middle(), title_top + title.height()),
     in_frame(layout.first, marked(puzzle.first_picture(), mark, inks)),
     in_frame(layout.second, marked(puzzle.second_picture(), mark, inks)),
-    placed(foot.middle(), foot.top, F64(mm) / 10.0, drops),
+    placed(foot.middle(), foot.top, F64(mm) / F64(drop_units_per_mm), drops),
     label.drawn(:middle, foot.middle(), label_top),
   ])
 }

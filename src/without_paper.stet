@@ -33,8 +33,8 @@ pub fn page(handout: Handout) -> Text {
   var body = pictures(puzzle, second_top)
   if handout.example is some(number) {
     first = Rect { left: margin, top: first_top, width: picture_width, height: picture_height }
-    free_top = question_y + tail_depth
-    free = Rect { left: 0, top: free_top, width: sheet_width, height: drops_y - 2 - free_top }
+    (free_top, free_bottom) = (question_y + tail_depth, raindrops.top(drops_y))
+    free = Rect { left: 0, top: free_top, width: sheet_width, height: free_bottom - free_top }
     mark = example.mark(puzzle, number, first, Rect { ..first, top: second_top }, free)
     body.append(over_pictures(mark, second_top))
   }
