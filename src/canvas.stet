@@ -24,8 +24,8 @@ pub fn Area.height(self) -> Int { @bottom - @top }
 
 pub fn Area.is_empty(self) -> Bool { @width() == 0 or @height() == 0 }
 
-// The part of this area that's within `margin` of the box around these points.
-fn Area.near(self, points: [Point], margin: F64) -> Area {
+// The part of this area that's within `distance` of the box around these points.
+fn Area.near(self, points: [Point], distance: F64) -> Area {
   var left = F64.infinity(), top = F64.infinity(), right = -F64.infinity(), bottom = -F64.infinity()
   for (x, y) in points {
     left = min(left, x)
@@ -34,20 +34,21 @@ fn Area.near(self, points: [Point], margin: F64) -> Area {
     bottom = max(bottom, y)
   }
 
-  first_x = (left - margin).floor().to_int_clamped(@left, @right)
-  first_y = (top - margin).floor().to_int_clamped(@top, @bottom)
+  first_x = (left - distance).floor().to_int_clamped(@left, @right)
+  first_y = (top - distance).floor().to_int_clamped(@top, @bottom)
   Area {
     left: first_x,
     top: first_y,
-    right: (right + margin).ceil().to_int_clamped(first_x, @right),
-    bottom: (bottom + margin).ceil().to_int_clamped(first_y, @bottom),
+    right: (right + distance).ceil().to_int_clamped(first_x, @right),
+    bottom: (bottom + distance).ceil().to_int_clamped(first_y, @bottom),
   }
 }
 
-// A part of this area that holds every pixel that the shapes paint in it, and `margin` around them.
-pub fn Area.around(self, shapes: [Shape], margin: F64) -> Area {
+// A part of this area that holds every pixel that the shapes paint in it, and this distance around
+// them.
+pub fn Area.around(self, shapes: [Shape], distance: F64) -> Area {
   thickest = shapes.map(each => stroke_width(each)).max() else 0.0
-  @near(shapes.flat_map(each => each.points), margin + thickest / 2.0)
+  @near(shapes.flat_map(each => each.points), distance + thickest / 2.0)
 }
 
 fn stroke_width(shape: Shape) -> F64 {

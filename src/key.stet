@@ -6,8 +6,10 @@ import ./puzzle { overhang }
 import ./ring { Ring, line_width }
 import ./shape { Point, picture_height, picture_width }
 
-const badge_radius = 22.0
-const badge_edge = 3.0
+// A badge is the disk that a number stands on. Its width counts its white edge.
+pub const badge_radius = 22
+const badge_edge = 3
+pub const badge_width = 2 * badge_radius + badge_edge
 pub const number_size = 28
 
 // A ring is lined with white, so that it stands out from the street.
@@ -57,7 +59,7 @@ fn badge_spots(rings: [Ring]) -> List<Point> {
 // even there, it moves in across the ring's line until it's clear.
 fn badge_spot(own: Ring, others: [Ring], badges: [Point]) -> Point {
   for inward in 0..=own.radius {
-    distance = F64(own.radius - inward) + badge_radius
+    distance = F64(own.radius - inward + badge_radius)
     choices = List.filled_by(16, step => {
       angle = tau * F64(step) / 16.0
       x = F64(own.center.x) + distance * angle.cos()
@@ -66,7 +68,7 @@ fn badge_spot(own: Ring, others: [Ring], badges: [Point]) -> Point {
     })
 
     best = choices.max_by(spot => room_at(spot, others, badges)) else panic("there are 16 choices")
-    if room_at(best, others, badges) > badge_radius + badge_edge / 2.0 { return best }
+    if room_at(best, others, badges) > F64(badge_width) / 2.0 { return best }
   }
 
   // Even the smallest ring is wider than a number, and nothing else reaches into it.
@@ -84,7 +86,7 @@ fn room_at(spot: Point, rings: [Ring], badges: [Point]) -> F64 {
   }
 
   for (other_x, other_y) in badges {
-    room = min(room, (x - other_x).hypot(y - other_y) - badge_radius)
+    room = min(room, (x - other_x).hypot(y - other_y) - F64(badge_radius))
   }
 
   room

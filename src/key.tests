@@ -17,7 +17,7 @@ test "a number keeps away from the next ring, and from the corner" {
 }
 
 // The numbers that a reader could match with the wrong ring, or couldn't read whole. With its white
-// edge, a number reaches 23.5 units from its spot, and the key's margins are 50 wide.
+// edge, a number reaches 23.5 units from its spot, and a picture's border is 50 wide.
 fn unclear_numbers(rings: [Ring]) -> List<Int> {
   spots = badge_spots(rings)
   var unclear = List<Int>()

@@ -2,13 +2,18 @@
 import ./lettering { least_size, line_height }
 import ./listing { Listing, are_in_order }
 import ./paper { Arrangement }
-import ./rect { Rect, are_apart, is_inside }
+import ./rect { Rect, are_apart, is_inside, per_mm }
+import ./shape { border, bordered_height, bordered_width, picture_width }
 
-const least_width_mm = 70
+const least_key_picture_mm = 70
 
 // For each millimeter of a picture's width, it and the border that holds its rings take this much.
-const ringed_width = 13
-const ringed_height = 9
+const ringed_width = per_mm * bordered_width / picture_width
+const ringed_height = per_mm * bordered_height / picture_width
+
+// If either were rounded, a picture wouldn't match its place.
+expect ringed_width * picture_width == per_mm * bordered_width
+expect ringed_height * picture_width == per_mm * bordered_height
 
 // `first` and `second` are the pictures with their borders. If there's a `continued` listing, for a
 // second sheet, the first leaves the last line of `body` free to say so.
@@ -44,7 +49,7 @@ pub fn arrange(body: Rect, sentences: [Text]) -> KeyLayout? {
   }
 
   widest = min(body.width / ringed_width, body.height / ringed_height)
-  for width_mm in reverse least_width_mm..=widest {
+  for width_mm in reverse least_key_picture_mm..=widest {
     whole = plans(body, width_mm).filter_map(
       plan => listing.of_all(sentences, 0, plan.area).map(listed => plan.holding(listed))
     )
@@ -52,7 +57,7 @@ pub fn arrange(body: Rect, sentences: [Text]) -> KeyLayout? {
   }
 
   above_last_line = Rect { ..body, height: body.height - line_height(least_size) }
-  begun = plans(above_last_line, least_width_mm).filter_map(plan => {
+  begun = plans(above_last_line, least_key_picture_mm).filter_map(plan => {
     listing.of_most(sentences, 0, plan.area, least_size).map(listed => plan.holding(listed))
   })
 
@@ -72,11 +77,11 @@ fn Plan.holding(self, take listed: Listing) -> KeyLayout {
 
 // The plans that have room for pictures of this width, with the best looking first.
 fn plans(body: Rect, width_mm: Int) -> List<Plan> {
-  require width_mm >= least_width_mm
+  require width_mm >= least_key_picture_mm
   claim every each in result { shares_out(body, each.first, each.second, each.area) }
 
   (width, height) = (ringed_width * width_mm, ringed_height * width_mm)
-  border = width_mm / 2
+  inset = per_mm * width_mm * border / picture_width  // The border, on paper.
   var found = List<Plan>()
   for arrangement in Arrangement.all {
     (across, down) = arrangement.span(width, height, 0)
@@ -87,12 +92,12 @@ fn plans(body: Rect, width_mm: Int) -> List<Plan> {
     under = Rect { ..body, top: body.top + down, height: body.height - down }
     beside = Rect {
       left: body.left + across,
-      top: body.top + border,
+      top: body.top + inset,
       width: body.width - across,
-      height: body.height - border,
+      height: body.height - inset,
     }
 
-    in_line = Rect { ..under, left: centered.left + border, width: across - 2 * border }
+    in_line = Rect { ..under, left: centered.left + inset, width: across - 2 * inset }
     for (first, area) in [(centered, in_line), (centered, under), (at_left, beside)] {
       found.push(Plan { first, second: arrangement.after(first, 0), area })
     }

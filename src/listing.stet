@@ -23,8 +23,8 @@ pub spec fn are_in_order(entries: [Entry], skipped: Int, area: Rect) -> Bool {
   }
 }
 
-// A badge is 47 wide on a picture. Here it's scaled so that its number is as large as the words.
-pub fn badge_width(size: FontSize) -> Int { (47 * size).ceil_div(key.number_size) }
+// A picture's badge is scaled here, so that its number is as large as the words.
+pub fn badge_width(size: FontSize) -> Int { (key.badge_width * size).ceil_div(key.number_size) }
 
 pub fn indent(size: FontSize) -> Int { badge_width(size) + size / 3 }
 

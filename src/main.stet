@@ -7,7 +7,7 @@ import ./edition { Edition }
 import ./folder
 import ./handout { Handout }
 import ./paint { Inks }
-import ./paper { Margin, Paper, PaperSize, least_width_mm }
+import ./paper { Margin, Paper, PaperSize, least_page_picture_mm }
 import ./print { Millimeters, Print }
 import ./puzzle { NoRoom, Wanted }
 import ./sheets
@@ -54,7 +54,7 @@ fn paper_for(options: Options) -> Paper? {
   size = if options.landscape { named.landscape() } else { named }
   chosen = Paper.of(size, options.margin else usual_margin_mm) else fail cli.invalid(
     "umbrella",
-    "inside its margins, the paper is too small for pictures {least_width_mm} mm wide",
+    "inside its margins, the paper is too small for pictures {least_page_picture_mm} mm wide",
   )
 
   if options.width is some(width) and width > chosen.greatest_width {

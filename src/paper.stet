@@ -62,7 +62,7 @@ pub const head_mm = 20
 pub const foot_mm = 15
 pub const gap_mm = 5
 
-pub const least_width_mm = 80
+pub const least_page_picture_mm = 80
 
 // Whether a page with pictures of this width fits. A picture's height is two thirds of its width,
 // so heights are compared in thirds of a millimeter.
@@ -109,7 +109,7 @@ pub fn Paper.of(size: PaperSize, margin: Margin) -> Paper? {
   stacked = min(across, (3 * (down - gap_mm)).floor_div(4))
   side_by_side = min((across - gap_mm).floor_div(2), (3 * down).floor_div(2))
   greatest_width = max(stacked, side_by_side)
-  if greatest_width < least_width_mm { return none }
+  if greatest_width < least_page_picture_mm { return none }
 
   arrangement: Arrangement = if stacked >= side_by_side { :stacked } else { :side_by_side }
   Paper { size, margin, arrangement, greatest_width }

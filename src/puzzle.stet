@@ -9,7 +9,7 @@ import ./ring { Ring }
 import ./shape { Shape, picture_height, picture_width }
 import ./sight { Sighting }
 
-// How far a ring may stick out of its picture, into the key's margins.
+// How far a ring may stick out of its picture, into the border.
 pub const overhang = 44
 
 // Each try takes the changes in a new random order, drawn after those of the tries before it. So

@@ -7,6 +7,11 @@ import ./paint { Paint }
 pub const picture_width = 1200
 pub const picture_height = 800
 
+// On a sheet, a picture has a border on every side, for the rings and numbers that stick out of it.
+pub const border = 50
+pub const bordered_width = picture_width + 2 * border
+pub const bordered_height = picture_height + 2 * border
+
 pub const frame_width = 3
 pub const outline_width = 3.0
 

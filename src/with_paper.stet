@@ -12,9 +12,8 @@ import ./paint { Inks }
 import ./paper { Paper }
 import ./raindrops
 import ./rect { Rect, per_mm }
-import ./shape { Shape, picture_width }
+import ./shape { Shape, border, bordered_width, picture_width }
 import ./svg
-import ./without_paper
 
 // The raindrops are drawn in units of their own, from the top of the page's foot.
 const drop_units_per_mm = 10
@@ -95,16 +94,11 @@ fn key_heading(words: Str, room: Rect) -> (Html, Rect) {
   ("{upper}{lower}", Rect { ..room, top: room.top + height, height: room.height - height })
 }
 
-// `place` includes a border around the picture, for the rings and numbers that stick out of it.
+// `place` includes the picture's border.
 fn ringed(place: Rect, shapes: [Shape], marks: Html, inks: Inks) -> Html {
-  scale = F64(place.width) / F64(picture_width + 2 * without_paper.margin)
+  scale = F64(place.width) / F64(bordered_width)
   drawing = marked(shapes, marks, inks)
-  placed(
-    place.left,
-    place.top,
-    scale,
-    placed(without_paper.margin, without_paper.margin, 1, drawing),
-  )
+  placed(place.left, place.top, scale, placed(border, border, 1, drawing))
 }
 
 fn marked(shapes: [Shape], marks: Html, inks: Inks) -> Html {

@@ -9,17 +9,16 @@ import ./puzzle { Puzzle }
 import ./raindrops
 import ./rect { Rect }
 import ./ring { Ring }
-import ./shape { picture_height, picture_width }
+import ./shape { border, bordered_height, bordered_width, picture_height, picture_width }
 import ./svg
 
-// The page and the key are laid out in picture units. A margin has room for a ring's overhang.
-pub const margin = 50
-const sheet_width = picture_width + 2 * margin
+// The page and the key are laid out in picture units.
+const sheet_width = bordered_width
 const question_y = 140
 const first_top = 190
-const key_subtitle_y = first_top - margin - tail_depth
-const key_second_top = first_top + picture_height + 2 * margin
-const key_list_y = key_second_top + picture_height + margin + 30
+const key_subtitle_y = first_top - border - tail_depth
+const key_second_top = first_top + bordered_height
+const key_list_y = key_second_top + picture_height + border + 30
 const key_list_size = 34
 
 // The tails of a subtitle's letters reach less than this far under its line.
@@ -32,7 +31,7 @@ pub fn page(handout: Handout) -> Text {
   drops_y = second_top + picture_height + 30
   var body = pictures(puzzle, second_top)
   if handout.example is some(number) {
-    first = Rect { left: margin, top: first_top, width: picture_width, height: picture_height }
+    first = Rect { left: border, top: first_top, width: picture_width, height: picture_height }
     (free_top, free_bottom) = (question_y + tail_depth, raindrops.top(drops_y))
     free = Rect { left: 0, top: free_top, width: sheet_width, height: free_bottom - free_top }
     mark = example.mark(puzzle, number, first, Rect { ..first, top: second_top }, free)
@@ -52,17 +51,17 @@ pub fn key_sheet(handout: Handout) -> Text {
 
   var y = key_list_y
   body.push(
-    "<text x='{margin}' y='{y}' font-size='{key_list_size}' font-weight='bold'>{key_intro}</text>\n"
+    "<text x='{border}' y='{y}' font-size='{key_list_size}' font-weight='bold'>{key_intro}</text>\n"
   )
   for at, difference in puzzle.differences {
     y += 52
-    body.push(key.badge(at + 1, (F64(margin + 22), F64(y - 11)), puzzle.print.inks))
+    body.push(key.badge(at + 1, (F64(border + key.badge_radius), F64(y - 11)), puzzle.print.inks))
     body.push(
-      "<text x='{margin + 60}' y='{y}' font-size='{key_list_size}'>{difference.sentence}</text>\n"
+      "<text x='{border + 60}' y='{y}' font-size='{key_list_size}'>{difference.sentence}</text>\n"
     )
   }
 
-  sheet(puzzle, key_title, handout.key_subtitle(), key_subtitle_y, body, y + margin)
+  sheet(puzzle, key_title, handout.key_subtitle(), key_subtitle_y, body, y + border)
 }
 
 // The key has each ring twice. One that sticks out of the first picture mustn't meet one that
@@ -70,35 +69,35 @@ pub fn key_sheet(handout: Handout) -> Text {
 pub proof fn rings_keep_to_their_pictures(upper: Ring, lower: Ring, x: Int, y: Int) {
   require puzzle.stays_near_picture(upper), puzzle.stays_near_picture(lower)
 
-  spec is_on_upper = ring.covers(upper, x - margin, y - first_top)
-  spec is_on_lower = ring.covers(lower, x - margin, y - key_second_top)
+  spec is_on_upper = ring.covers(upper, x - border, y - first_top)
+  spec is_on_lower = ring.covers(lower, x - border, y - key_second_top)
   claim not (is_on_upper and is_on_lower)
   claim if is_on_upper or is_on_lower { 0 <= x <= sheet_width }
   claim if is_on_upper or is_on_lower {
     key_subtitle_y + tail_depth < y < key_list_y - key_list_size
   }
 
-  // Each ring stays within a margin of its own picture, and two margins lie between the pictures.
-  within_margin(upper, x - margin, y - first_top)
-  within_margin(lower, x - margin, y - key_second_top)
+  // Each ring stays within a border of its own picture, and two borders lie between the pictures.
+  within_border(upper, x - border, y - first_top)
+  within_border(lower, x - border, y - key_second_top)
 }
 
-proof fn within_margin(answer: Ring, x: Int, y: Int) {
+proof fn within_border(answer: Ring, x: Int, y: Int) {
   require puzzle.stays_near_picture(answer)
   claim if ring.covers(answer, x, y) {
-    -margin < x < picture_width + margin and -margin < y < picture_height + margin
+    -border < x < picture_width + border and -border < y < picture_height + border
   }
 }
 
 fn pictures(puzzle: Puzzle, second_top: Int) -> List<Html> {
   [
-    svg.picture(puzzle.first_picture(), puzzle.print.inks, margin, first_top),
-    svg.picture(puzzle.second_picture(), puzzle.print.inks, margin, second_top),
+    svg.picture(puzzle.first_picture(), puzzle.print.inks, border, first_top),
+    svg.picture(puzzle.second_picture(), puzzle.print.inks, border, second_top),
   ]
 }
 
 fn over_pictures(marks: Html, second_top: Int) -> List<Html> {
-  [first_top, second_top].map(top => "<g transform='translate({margin} {top})'>\n{marks}</g>\n")
+  [first_top, second_top].map(top => "<g transform='translate({border} {top})'>\n{marks}</g>\n")
 }
 
 // The reader's computer picks the font. In a wide one, a line that's half digits takes about this
