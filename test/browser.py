@@ -1,20 +1,17 @@
 #!/usr/bin/env python3
 """Checks the saved files as a browser draws them, with none of the program's own measuring.
 
-The program is $PROGRAM. An argument says how many seeds to try for each kind of page.
+An argument says how many seeds to try for each kind of page.
 """
 import base64
-import html
 import itertools
 import json
 import math
-import os
 import re
-import shutil
-import subprocess
-import sys
 from pathlib import Path
 from xml.etree import ElementTree
+
+from harness import FONTS, run_in_browser, run_program, seeds, skip_without_chromium
 
 SVG = "{http://www.w3.org/2000/svg}"
 KINDS = [(7, 120, False), (7, 120, True), (18, 150, False), (5, 90, True)]  # count, mm, black
@@ -72,7 +69,7 @@ onload = () => { document.body.textContent = JSON.stringify(puzzles.map(compare)
 OVERFLOW = """
 onload = () => {
   const lines = [...document.querySelectorAll("svg > g > text, svg > g > g:not([transform]) > text")];
-  const cut = ["", "sans-serif", "DejaVu Sans", "Verdana", "monospace"].flatMap(font => lines.filter(line => {
+  const cut = fonts.flatMap(font => lines.filter(line => {
     line.style.fontFamily = font;
     const box = line.getBBox(), sheet = line.ownerSVGElement.viewBox.baseVal;
     return box.x < 0 || box.y < 0 || box.x + box.width > sheet.width || box.y + box.height > sheet.height;
@@ -124,21 +121,12 @@ def compare_in_browser(folders):
     return run_in_browser(page)
 
 
-def run_in_browser(page):
-    """Returns the JSON that the page's script leaves in its body."""
-    Path("compare.html").write_text(page)
-    command = ["chromium", "--headless", "--no-sandbox", "--disable-gpu", "--user-data-dir=profile"]
-    command += ["--dump-dom", Path("compare.html").resolve().as_uri()]
-    dom = subprocess.run(command, capture_output=True, text=True, check=True, timeout=120).stdout
-    return json.loads(html.unescape(re.search(r"<body>(.*)</body>", dom, re.S)[1]))
-
-
 def check_seed(seed):
     folders = [Path(f"puzzle-{at}") for at in range(len(KINDS))]
     for at, (count, width, is_black) in enumerate(KINDS):
-        options = f"-m 2027-0{at + 1} -s {seed} -n {count} -w {width}".split() + ["-b"] * is_black
-        answers = subprocess.check_output([os.environ["PROGRAM"], folders[at], *options])
-        (folders[at] / "answers.txt").write_bytes(answers)
+        options = f"-m 2027-0{at + 1} -s {seed} -n {count} -w {width}" + " -b" * is_black
+        answers = run_program(options, folders[at])
+        (folders[at] / "answers.txt").write_text(answers)
 
     for kind, folder, seen in zip(KINDS, folders, compare_in_browser(folders), strict=True):
         count, width, is_black = kind
@@ -170,23 +158,19 @@ def check_seed(seed):
 
 
 def check_labels():
-    seeds = [0, 12, 888888, 888888888888, -2**63]
-    requests = list(itertools.product(seeds, [120, 2**63 - 1], [[], ["-b"]]))
-    page = f"<script>{OVERFLOW}</script>"
+    lengthening = [0, 12, 888888, 888888888888, -2**63]
+    requests = list(itertools.product(lengthening, [120, 2**63 - 1], ["", "-b"]))
+    page = f"<script>const fonts = {json.dumps(FONTS)};{OVERFLOW}</script>"
     for seed, width, inks in requests:
-        options = f"-m 2028-09 -s {seed} -n 10 -w {width}".split() + inks
-        subprocess.check_output([os.environ["PROGRAM"], "labeled", *options])
+        run_program(f"-m 2028-09 -s {seed} -n 10 -w {width} {inks}")
         for name in ["page.svg", "key.svg"]:
             # Only the viewBox is kept, since no browser can lay out the widest sheets.
-            page += re.sub(r'(width|height)="[^"]*mm"', "", Path("labeled", name).read_text())
+            page += re.sub(r'(width|height)="[^"]*mm"', "", Path("menu", name).read_text())
     seen = run_in_browser(page)
     assert seen == {"labels": 2 * len(requests), "cut": []}, f"a line runs off its sheet: {seen}"
 
 
-if not shutil.which("chromium"):
-    Path(os.environ["SKIP_FILE"]).write_text("chromium isn't installed")
-    sys.exit(0)
-
+skip_without_chromium()
 check_labels()
-for seed in range(int(sys.argv[1]) if len(sys.argv) > 1 else 3):
+for seed in seeds(3):
     check_seed(seed)

@@ -4,16 +4,13 @@
 It also measures pages with an example, on those papers and without one, and keys without one.
 An argument says how many seeds to try for each paper.
 """
-import html
 import itertools
 import json
 import math
-import os
 import re
-import shutil
-import subprocess
-import sys
 from pathlib import Path
+
+from harness import FONTS, run_in_browser, run_program, seeds, skip_without_chromium
 
 # The options, the paper's width, height and margin, and how many sheets the fullest key takes.
 PAPERS = [
@@ -25,7 +22,6 @@ PAPERS = [
     ("-p 89x165 -l --margin 0", 165, 89, 0, 2),
     ("-p 2000x2000 --margin 0", 2000, 2000, 0, 1),
 ]
-FONTS = ["", "sans-serif", "DejaVu Sans", "Verdana", "monospace"]
 HAIR = 0.02  # The browser places things to a 64th of a pixel, and a pixel is 0.26 mm.
 
 # For each font and each sheet, lists what's printed, with its box in millimeters from the corner.
@@ -62,23 +58,13 @@ onload = () => {
 def measure(files):
     page = "<style>body > svg {position: absolute}</style>"
     page += f"<script>const fonts = {json.dumps(FONTS)};{MEASURE}</script>"
-    Path("sheets.html").write_text(page + "".join(file.read_text() for file in files))
-    command = ["chromium", "--headless", "--no-sandbox", "--disable-gpu", "--user-data-dir=profile"]
-    command += ["--dump-dom", Path("sheets.html").resolve().as_uri()]
-    dom = subprocess.run(command, capture_output=True, text=True, check=True, timeout=120).stdout
-    return json.loads(html.unescape(re.search(r"<body>(.*)</body>", dom, re.S)[1]))
-
-
-def command_for(options):
-    return [os.environ["PROGRAM"], "menu", "-m", "2027-09", *options.split()]
+    return run_in_browser(page + "".join(file.read_text() for file in files))
 
 
 def make_fullest(options):
     """Returns the printed lines."""
-    command = [*command_for(options), "-n"]
-    refusal = subprocess.run([*command, "99"], capture_output=True, text=True).stderr
-    room = re.search(r"room for (\d+)", refusal)[1]
-    return subprocess.check_output([*command, room], text=True).splitlines()
+    room = re.search(r"room for (\d+)", run_program(f"{options} -n 99", exit_code=1))[1]
+    return run_program(f"{options} -n {room}").splitlines()
 
 
 def overlap(a, b):
@@ -141,7 +127,7 @@ def check_examples(options, margin):
     outermost = [pick(boxes, key=lambda box: box[at]) for at, pick in enumerate([min, min, max, max])]
     pages = [Path(f"example-{at}.svg") for at in range(4)]
     for box, page in zip(outermost, pages):
-        subprocess.check_output(command_for(f"{options} -e {boxes.index(box) + 1}"))
+        run_program(f"{options} -e {boxes.index(box) + 1}")
         Path("menu/page.svg").replace(page)
     for font, sheets in zip(FONTS, measure(pages), strict=True):
         for box, sheet in zip(outermost, sheets, strict=True):
@@ -168,17 +154,14 @@ def check_example(sheet, on_key, margin, where):
             assert low - HAIR < drawn < high + HAIR, f"{ring} isn't the key's, {where}"
 
 
-if not shutil.which("chromium"):
-    Path(os.environ["SKIP_FILE"]).write_text("chromium isn't installed")
-    sys.exit(0)
-
-for at in range(int(sys.argv[1]) if len(sys.argv) > 1 else 1):
+skip_without_chromium()
+for at in seeds(1):
     for options, *paper in PAPERS:
-        check_paper(f"{options} -s {at - 2**63}", *paper)
-    count = len(make_fullest(f"-s {at}")) - 1
-    check_plain_key(f"-s {at} -n {count}")
-    check_examples(f"-s {at} -n {count}", 0)
+        check_paper(f"-m 2027-09 {options} -s {at - 2**63}", *paper)
+    count = len(make_fullest(f"-m 2027-09 -s {at}")) - 1
+    check_plain_key(f"-m 2027-09 -s {at} -n {count}")
+    check_examples(f"-m 2027-09 -s {at} -n {count}", 0)
 
 for options in ["-m 2027-02 -s 41", "-m 2029-02 -s 13 -w 112 -n 12"]:  # These have high rings.
-    subprocess.check_output([os.environ["PROGRAM"], "menu", *options.split()])
+    run_program(options)
     check_plain_key(options)

@@ -5,15 +5,14 @@ An argument says how many papers and widths to draw at random.
 """
 import base64
 import json
-import os
 import random
 import re
-import shutil
 import subprocess
-import sys
 import zlib
 from pathlib import Path
 from xml.etree import ElementTree
+
+from harness import CHROMIUM, run_program, seeds, skip_without_chromium
 
 # In millimeters, as a printer has them.
 PAPERS = {"A3": (297, 420), "A4": (210, 297), "A5": (148, 210), "letter": (215.9, 279.4)}
@@ -25,8 +24,7 @@ class Browser:
     """Talks to Chromium's DevTools, since its command line can't choose the paper."""
 
     def __enter__(self):
-        command = "exec timeout 600 chromium --headless --no-sandbox --disable-gpu"
-        command += " --user-data-dir=profile --remote-debugging-pipe 3<&0 4>&1 >/dev/null 2>&1"
+        command = f"exec timeout 600 {CHROMIUM} --remote-debugging-pipe 3<&0 4>&1 >/dev/null 2>&1"
         self.process = subprocess.Popen(command, shell=True, stdin=subprocess.PIPE, stdout=subprocess.PIPE)
         self.unread, self.session = b"", {}
         tab = self.call("Target.createTarget", url="about:blank")
@@ -100,7 +98,7 @@ def is_near(measured, expected):
 
 def make(options):
     """Returns the width on the label, and the files that are meant for printing."""
-    printed = subprocess.check_output([os.environ["PROGRAM"], "menu", *options.split()], text=True)
+    printed = run_program(options)
     files = [each for each in Path("menu").iterdir() if each.stem not in ["first", "second"]]
     return int(re.search(r"(\d+) mm", printed)[1]), sorted(files)
 
@@ -157,10 +155,7 @@ def check_drawn(browser, seed):
     check_plain(browser, f"{puzzle} -w {rng.randint(60, most // 2)}")
 
 
-if not shutil.which("chromium"):
-    Path(os.environ["SKIP_FILE"]).write_text("chromium isn't installed")
-    sys.exit(0)
-
+skip_without_chromium()
 with Browser() as browser:
     for name, paper in PAPERS.items():
         check_fitted(browser, f"-m 2027-03 -p {name}", paper)
@@ -168,5 +163,5 @@ with Browser() as browser:
     check_fitted(browser, "-m 2027-03 -n 10 -p 80x147 --margin 0", (80, 147), sheets=3)
     check_fitted(browser, "-m 2027-03 -p 2000x2000 --margin 0", (2000, 2000))
     check_plain(browser, "-m 2027-03")
-    for seed in range(int(sys.argv[1]) if len(sys.argv) > 1 else 6):
+    for seed in seeds(6):
         check_drawn(browser, seed)
