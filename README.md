@@ -181,10 +181,10 @@ skips this check. It looks at the shapes, and not at the SVG files.
   hold more than any puzzle that's been seen there. If they ever didn't, the run would stop with an
   error before saving anything.
 
-`test/browser.py` has Chromium draw the two pictures and the key, and checks the count, the rings,
-the sizes and the inks against its pixels. It also checks that long labels lie whole on their sheets,
-in several fonts. `test/paper.py` has it measure every mark on the page and the key for seven papers,
+`test/pixels.py` has Chromium draw the two pictures and the key, and checks the count, the rings,
+the sizes and the inks against its pixels. `test/without_paper.py` checks that long labels lie whole,
+in several fonts. It and `test/with_paper.py` have it measure every mark on the page and the key for seven papers,
 in those fonts, the outermost examples on those papers and without one, and the words and rings of a few
 keys without one. `test/printing.py` has it print the page and the key to PDF, with and without
-`--paper`. It checks that each takes one sheet, and their size and margins to within 0.5 mm. All three
+`--paper`. It checks that each takes one sheet, and their size and margins to within 0.5 mm. All four
 are skipped where there's no Chromium.

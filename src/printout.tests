@@ -68,7 +68,7 @@ fn Frame.mark(self, kind: Kind, x: F64, y: F64, width: F64, height: F64) -> Mark
   Mark { kind, left, top, right, bottom, spot, text: "", size: 0 }
 }
 
-// Words are measured as on a typewriter. test/browser.py measures them in real fonts.
+// Words are measured as on a typewriter. The scripts in test/ measure them in real fonts.
 fn Frame.read(self, tag: Str) -> Mark? {
   if tag.starts_with("<text ") {
     (text, size) = (between(tag, ">", "<").replace("&#39;", "'"), attribute(tag, "font-size"))

@@ -138,7 +138,7 @@ test "an everyday label, the titles and the question are at full size" {
   expect question.text.starts_with("Can you find 30 differences? Fill") and question.size == 36.0
 }
 
-// test/browser.py measures such lines in real fonts.
+// test/without_paper.py measures such lines in real fonts.
 test "however long the seed and the width are, each line fits, on a sheet of the same size" {
   seed = each(12, 88_888_888, Int.min_value())
   edition = Edition { month: YearMonth { year: 2027, month: 9 }, seed }

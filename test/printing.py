@@ -125,7 +125,7 @@ def check_print(browser, file, paper, labeled, where):
 
 
 def check_fitted(browser, options, paper, sheets=2):
-    """Each sheet covers the paper, so its only margins are its own, which paper.py measures."""
+    """Each sheet covers the paper, so its only margins are its own, which with_paper.py measures."""
     labeled, files = make(options)
     assert len(files) == sheets, f"{options} saves {files}"
     for file in files:

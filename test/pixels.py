@@ -1,5 +1,5 @@
 #!/usr/bin/env python3
-"""Checks the saved files as a browser draws them, with none of the program's own measuring.
+"""Checks the differences and their rings in a browser's pixels, with none of the program's measuring.
 
 An argument says how many seeds to try for each kind of page.
 """
@@ -11,7 +11,7 @@ import re
 from pathlib import Path
 from xml.etree import ElementTree
 
-from harness import FONTS, run_in_browser, run_program, seeds, skip_without_chromium
+from harness import run_in_browser, run_program, seeds, skip_without_chromium
 
 SVG = "{http://www.w3.org/2000/svg}"
 KINDS = [(7, 120, False), (7, 120, True), (18, 150, False), (5, 90, True)]  # count, mm, black
@@ -62,21 +62,6 @@ function compare(key, at) {
   return {stray, colored, sizes, gaps: gapsOnKey(document.images[3 * at + 2], key)};
 }
 onload = () => { document.body.textContent = JSON.stringify(puzzles.map(compare)); };
-"""
-
-# Measures every line of text on the sheets, in their own font and in others that a reader's computer
-# might pick. It lists those that reach past an edge.
-OVERFLOW = """
-onload = () => {
-  const lines = [...document.querySelectorAll("svg > g > text, svg > g > g:not([transform]) > text")];
-  const cut = fonts.flatMap(font => lines.filter(line => {
-    line.style.fontFamily = font;
-    const box = line.getBBox(), sheet = line.ownerSVGElement.viewBox.baseVal;
-    return box.x < 0 || box.y < 0 || box.x + box.width > sheet.width || box.y + box.height > sheet.height;
-  }).map(line => [font, line.textContent]));
-  const labels = lines.filter(line => line.textContent.includes(" mm, ")).length;
-  document.body.textContent = JSON.stringify({labels, cut});
-};
 """
 
 
@@ -157,20 +142,6 @@ def check_seed(seed):
             assert (span + 1) * mm >= 4, f"too short, {where}"
 
 
-def check_labels():
-    lengthening = [0, 12, 888888, 888888888888, -2**63]
-    requests = list(itertools.product(lengthening, [120, 2**63 - 1], ["", "-b"]))
-    page = f"<script>const fonts = {json.dumps(FONTS)};{OVERFLOW}</script>"
-    for seed, width, inks in requests:
-        run_program(f"-m 2028-09 -s {seed} -n 10 -w {width} {inks}")
-        for name in ["page.svg", "key.svg"]:
-            # Only the viewBox is kept, since no browser can lay out the widest sheets.
-            page += re.sub(r'(width|height)="[^"]*mm"', "", Path("menu", name).read_text())
-    seen = run_in_browser(page)
-    assert seen == {"labels": 2 * len(requests), "cut": []}, f"a line runs off its sheet: {seen}"
-
-
 skip_without_chromium()
-check_labels()
 for seed in seeds(3):
     check_seed(seed)
