@@ -1,5 +1,6 @@
 // Puzzles that may be in print. Change these only on purpose. If the same options start to give
 // another puzzle, a cafe can't make the key again for menus that it has already printed.
+// test/in_print.sh does the same for the saved files of others.
 import server/scenarios { run_command }
 import ../main { with_tool }
 
