@@ -28,33 +28,52 @@ None.
     into each other or a picture.
 
 ## Other rules
+### Choosing the differences
+- The street depends only on the month and the seed. The differences also depend on the width and
+  the inks, so a color page and a black-and-white one each need their own key.
+- "This month" is by UTC.
+- Each try takes the same street's changes in another order, and the first that fits is kept. A
+  refusal gives the most that any try found, and comes within a few seconds.
 - On every try, umbrellas come first, so one changes unless none can be seen at that size. After that,
   the next change is the least like those already made. No part changes twice.
-- A refusal comes within a few seconds.
 - An edge that moves by 0.4 mm or less, or a slight change of shade, doesn't count toward what shows.
 - A change that something cuts into separate patches is replaced, since it could be counted twice.
   A gap of about a hundredth of the picture's width, such as a lamppost's, doesn't cut it.
 - What lies beyond the frame isn't part of a change, so it doesn't count as hidden.
 - A picture wider than 150 mm is judged as if it were 150 mm, since it's seen from further away.
-- The street depends only on the month and the seed. The differences also depend on the width and
-  the inks, so a color page and a black-and-white one each need their own key.
 - Only the grandma and the grandpa have white hair. Ginger hair prints black in black and white.
+
+### The sheets
 - Differences are numbered from left to right, and their names describe the second picture.
 - A number on the key sits outside its ring. Where it would touch another ring or number there, it
   moves in across its own ring's line.
-- Without `--paper`, a long label is set in smaller type, so that it lies whole on its sheet, on one
-  line. With it, long lines wrap, and type is at least 2.5 mm, except for the numbers on the
-  pictures.
+- A label gives the month, the seed unless it's 0, the width and the inks. It's also in the two
+  pictures' titles.
+- Without `--paper`, a sheet prints at least 5 mm from the paper's edges. A long label is set in smaller
+  type, so that it lies whole on its sheet, on one line.
+- With an example, the question ends with "One is ringed for you!", and a printed line between the
+  answers and the paper gives its number. Only the page's file changes.
+- An example's ring has no number. It's closed, and has the same shape in both pictures. Where a
+  picture touches the margin, the ring lies over its frame and a sliver of the street.
+
+### Named paper
 - A paper's width and height are used as given, unless `--landscape` turns it. The `x` between them
   may be a capital.
-- The page's pictures are always 5 mm apart. Spare height goes to a larger title, question, raindrops
-  and label, as far as suits the pictures' width, and the rest is shared above and below.
-- On named paper, the key's pictures are the widest that leave room for the sentences in 2.5 mm type,
-  whatever `--width` is. The type then grows into any room that's left, up to 3.5 mm.
+- The page allows 20 mm above its pictures, 15 mm below and always 5 mm between them. They're stacked or
+  side by side, whichever lets them be wider, and a tie goes to stacked.
+- Spare height goes to a larger title, question, raindrops and label, as far as suits the pictures'
+  width, and the rest is shared above and below.
+- Long lines wrap, and type is at least 2.5 mm, except for the numbers on the pictures.
+- The key's pictures are the widest that leave room for the sentences in 2.5 mm type, whatever
+  `--width` is, and at least 70 mm. The type then grows into any room that's left, up to 3.5 mm.
 - The key's sentences go under its pictures or to their right, in columns at least 45 mm wide. A key
-  is only continued if they don't fit with 70 mm pictures.
-- Where a picture touches the margin, an example's ring lies over its frame and a sliver of the street.
-- A fault in the paper's options is reported before an `--example` that the puzzle doesn't have.
-- "This month" is by UTC.
+  is only continued if they don't fit with 70 mm pictures, and its first sheet then says so. If two
+  sheets weren't enough, the run would stop with an error before saving anything.
+
+### Refusing and saving
+- Of several faults, the first of these is reported: a malformed value, `--landscape` or `--margin`
+  without `--paper`, paper that's too small, a `--width` over the greatest, an `--example` that the
+  puzzle won't have, and a lack of room.
 - A run replaces the puzzle's files in its folder without asking, and touches no others. It resets
-  their permissions, and replaces an empty folder that has one of their names.
+  their permissions, and replaces an empty folder that has one of their names. A save that doesn't
+  need `key-continued.svg` removes an old one.

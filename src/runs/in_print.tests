@@ -34,6 +34,23 @@ const february_on_a4 = """
 
   """
 
+test "the example in README.md prints what it shows" with scenarios {
+  with_tool(() => {
+    expect printed("--month 2027-05 --paper A4") == """
+      May 2027, 177 mm, color: 7 differences in the second picture
+      1. The second house's roof has a flat top. (98% shows, 34 mm across)
+      2. The dog is smaller. (100% shows, 16 mm across)
+      3. The woman's umbrella leans the other way. (97% shows, 22 mm across)
+      4. A puddle is smaller. (93% shows, 23 mm across)
+      5. A window of the fourth house is a diamond. (97% shows, 9 mm across)
+      6. A flower box on the fifth house is missing. (100% shows, 9 mm across)
+      7. A cloud is missing. (100% shows, 22 mm across)
+      Paper: 210 x 297 mm, pictures stacked
+
+      """
+  })
+}
+
 test "each month keeps its answers" with scenarios {
   set_time_limit(120s)
   with_tool(() => {
